@@ -1,0 +1,61 @@
+// The kick wheel. Other files can't write its fields, so these are the only ways its speed changes.
+import ./polar { turn }
+
+// Speeds are in angle per second, so the top speed is 60 turns a minute and a kick adds 15.
+pub const top_speed = turn
+const kick_gain = turn / 4
+const brake_loss = turn / 12
+
+// Friction takes a share of the speed, and the bearing adds a steady drag that brings it to rest.
+const coasting_ms = 30_000
+const bearing_drag = 60_000
+
+pub const longest_step_ms = 250
+
+pub type Speed = Int where 0 <= it <= top_speed
+pub type StepMs = Int where 0 <= it <= longest_step_ms
+
+// `angle` is how far the wheel has turned from where it began, counterclockwise.
+pub type Wheel { pub readonly angle: Int, pub readonly speed: Speed }
+  claim 0 <= @angle < turn
+
+pub fn Wheel.new() -> Wheel {
+  claim result.speed == 0
+
+  Wheel { angle: 0, speed: 0 }
+}
+
+pub fn Wheel.kick(edit self) {
+  claim @speed > old @speed or @speed == top_speed
+  claim @angle == old @angle
+
+  @speed = min(@speed + kick_gain, top_speed)
+}
+
+// Drags a foot on the flywheel for a moment.
+pub fn Wheel.brake(edit self) {
+  claim @speed < old @speed or @speed == 0
+  claim @angle == old @angle
+
+  @speed = max(@speed - brake_loss, 0)
+}
+
+pub fn Wheel.coast(edit self, ms: StepMs) {
+  claim @speed <= old @speed
+
+  // However short the frames are, it can't spin forever, and it doesn't creep once it has stopped.
+  claim if ms > 0 { @speed < old @speed or @speed == 0 }
+  claim if old @speed == 0 { @angle == old @angle }
+
+  loss = ((@speed + bearing_drag) * ms).ceil_div(coasting_ms)
+  slower = max(@speed - loss, 0)
+  @angle = (@angle + (@speed + slower) / 2 * ms / 1000) % turn
+  @speed = slower
+}
+
+// Turns a minute. It's rounded up, so that only a wheel at rest shows 0.
+pub fn Wheel.rpm(self) -> Int {
+  claim (result == 0) == (@speed == 0)
+
+  (@speed * 60).ceil_div(turn)
+}

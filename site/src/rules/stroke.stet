@@ -1,0 +1,46 @@
+// One squeeze of the nozzle, as it lands on the turning plate.
+import json { Json }
+import ./polar { Radius, Spot, unwind }
+import ./wheel { StepMs, Wheel }
+
+// The bulb holds this much slip, which keeps a stroke quick to draw and small enough to save.
+pub const longest_ms = 30_000
+
+// Where the slip landed, `time` milliseconds into the stroke. The angle counts whole turns too.
+pub data Sample is Json { time: Int, angle: Int, radius: Radius }
+
+pub fn Sample.spot(self) -> Spot { Spot { angle: @angle, radius: @radius } }
+
+pub data Stroke is Json { samples: List<Sample> } where samples.size > 0
+
+// `nozzle` is a spot in the room, which the plate turns beneath.
+pub fn Stroke.new(nozzle: Spot, wheel: Wheel) -> Stroke {
+  Stroke { samples: [Sample { time: 0, angle: nozzle.angle + wheel.angle, radius: nozzle.radius }] }
+}
+
+pub fn Stroke.first(self) -> Sample { @samples[0] }
+pub fn Stroke.last(self) -> Sample { @samples[@samples.size - 1] }
+pub fn Stroke.duration(self) -> Int { @last().time - @first().time }
+
+// How far round the plate the stroke went. It's negative if the hand outran the wheel.
+pub fn Stroke.sweep(self) -> Int { @last().angle - @first().angle }
+
+pub fn Stroke.is_spent(self) -> Bool { @duration() >= longest_ms }
+
+pub fn Stroke.extend(edit self, ms: StepMs, nozzle: Spot, wheel: Wheel) {
+  last = @last()
+  angle = unwind(nozzle.angle + wheel.angle, last.angle)
+  @samples.push(Sample { time: last.time + ms, angle, radius: nozzle.radius })
+}
+
+// Where the slip was landing at a time that may fall between two samples.
+pub fn Stroke.at(self, time: Int) -> Spot {
+  next = @samples.partition_point(sample => sample.time <= time)
+  after = @samples.get(next) else return @last().spot()
+  before = @samples.get(next - 1) else return @first().spot()
+  (part, whole) = (time - before.time, after.time - before.time)
+  Spot {
+    angle: before.angle + (after.angle - before.angle) * part / whole,
+    radius: before.radius + (after.radius - before.radius) * part / whole,
+  }
+}

@@ -28,7 +28,8 @@ pub fn Gesture.nozzle(self, ms: Int) -> Point {
 }
 
 // The stroke that this gesture leaves on a coasting wheel.
-pub fn Gesture.trail(self, take wheel: Wheel, frame_ms: StepMs = 16) -> Stroke {
+pub fn Gesture.trail(self, start: Wheel, frame_ms: StepMs = 16) -> Stroke {
+  var wheel = copy start
   var stroke = Stroke(@nozzle(0).spot(), wheel)
   for frame in 1..=@duration_ms / frame_ms {
     wheel.coast(frame_ms)

@@ -1,0 +1,60 @@
+// Finds the waves in a stroke, which are the hand's swings toward the rim and back.
+import ./stroke { Sample, Stroke }
+
+// A smaller swing than this is a tremor. It's about four pixels on a laptop.
+const least_swing = 150
+
+pub data Wave { start: Sample, end: Sample, height: Int }
+
+pub fn Wave.duration(self) -> Int { @end.time - @start.time }
+pub fn Wave.sweep(self) -> Int { @end.angle - @start.angle }
+
+// Each wave runs from the middle of one swing to the middle of the next swing that way. The hand
+// is quickest there, so that moment is much sharper than a crest, where it lingers. The swings
+// that begin and end the stroke may have been cut short, and are left out.
+pub fn find_waves(stroke: Stroke) -> List<Wave> {
+  samples = stroke.samples
+  turns = turning_points(samples)
+  var waves = List<Wave>()
+  for i in 0..turns.size - 3 by 2 {
+    waves.push(Wave {
+      start: halfway(samples[turns[i]..=turns[i + 1]]),
+      end: halfway(samples[turns[i + 2]..=turns[i + 3]]),
+      height: (samples[turns[i + 1]].radius - samples[turns[i + 2]].radius).abs(),
+    })
+  }
+
+  waves
+}
+
+// The positions of the samples at which the hand turned back. Crests and troughs alternate.
+pub fn turning_points(samples: [Sample]) -> List<Int> {
+  var turns = List<Int>(), farthest = 0, heading = 0
+  for i, sample in samples {
+    moved = sample.radius - samples[farthest].radius
+    if moved * heading > 0 {
+      farthest = i
+    } else if moved.abs() >= least_swing {
+      if heading != 0 { turns.push(farthest) }
+      heading = if moved > 0 { 1 } else { -1 }
+      farthest = i
+    }
+  }
+
+  turns
+}
+
+// Where a swing from one turning point to the next was half done.
+fn halfway(swing: [Sample]) -> Sample {
+  (from, to) = (swing[0].radius, swing[swing.size - 1].radius)
+  radius = (from + to) / 2
+  past = swing.find_where(sample => (sample.radius > radius) == (to > from))
+    else panic("a swing ends past its middle")
+  (before, after) = (swing[past - 1], swing[past])
+  (part, whole) = (radius - before.radius, after.radius - before.radius)
+  Sample {
+    time: before.time + (after.time - before.time) * part / whole,
+    angle: before.angle + (after.angle - before.angle) * part / whole,
+    radius,
+  }
+}

@@ -1,0 +1,89 @@
+// A closed border, which is one wave repeated a whole number of times round the plate.
+import json { Json }
+import ./polar { Spot, reach, turn }
+import ./rhythm { Miss, Pace, WaveCount, is_steady, measure }
+import ./stroke { Stroke }
+import ./waves { Wave, find_waves }
+
+const steps_per_wave = 32
+
+// The motif is the wave's shape. Its angles say how far each step leads or lags an even pace,
+// which is what lets a wave lean, or curl into a loop.
+pub data Border is Json { waves: WaveCount, start: Int, motif: List<Spot> }
+  where motif.size == steps_per_wave
+
+pub fn Border.steps(self) -> Int { @waves * steps_per_wave }
+
+// The border goes on forever in both directions, so any step will do.
+pub fn Border.spot(self, step: Int) -> Spot {
+  shape = @motif[step.floor_mod(steps_per_wave)]
+  Spot { angle: @start + (step * turn).floor_div(@steps()) + shape.angle, radius: shape.radius }
+}
+
+// After one turn, the border runs exactly over itself, so no place on it is a seam.
+pub proof fn has_no_seam(border: Border, step: i32) {
+  spec here = border.spot(step)
+  spec next_time_round = border.spot(Int(step) + border.steps())
+  claim next_time_round.angle == here.angle + turn and next_time_round.radius == here.radius
+  claim border.spot(Int(step) + steps_per_wave).radius == here.radius
+
+  proof adds_one_turn(step, border.steps())
+}
+
+proof fn adds_one_turn(step: Int, steps: Int) {
+  require steps > 0
+  claim ((step + steps) * turn).floor_div(steps) == (step * turn).floor_div(steps) + turn
+}
+
+// The line to draw, which ends where it began.
+pub fn Border.outline(self) -> List<Spot> {
+  claim result.size == @waves * steps_per_wave + 1
+  claim result[result.size - 1].angle == result[0].angle + turn
+  claim result[result.size - 1].radius == result[0].radius
+
+  List.filled_by(@steps() + 1, step => @spot(step))
+}
+
+// A border that could take a stroke's place, and what the hand really did.
+pub data Offer { border: Border, pace: Pace }
+
+// Whether no whole number is nearer than `count` to the waves per turn in this stroke.
+pub spec fn is_nearest(count: Int, stroke: Stroke) -> Bool {
+  waves = find_waves(stroke)
+  sweep = waves.sum(wave => wave.sweep()).abs()
+  sweep > 0 and 2 * (count * sweep - waves.size * turn).abs() <= sweep
+}
+
+// Fails with a Miss if the stroke should be left as it was drawn.
+pub fn offer_for(stroke: Stroke) -> Offer {
+  claim if not is_steady(find_waves(stroke)) { fails }
+  claim if succeeds { is_nearest(result.border.waves, stroke) }
+  claim if succeeds { result.border.waves == result.pace.nearest() }
+
+  waves = find_waves(stroke)
+  pace = measure(waves)
+
+  // A short wiggle in a long line isn't the rhythm of that line.
+  if 2 * waves.sum(wave => wave.duration()) < stroke.duration() { fail Miss.unsteady }
+
+  motif = List.filled_by(steps_per_wave, step => average_spot(stroke, waves, step))
+  Offer { border: Border { waves: pace.nearest(), start: waves[0].start.angle, motif }, pace }
+}
+
+// Averaging the hand's own waves keeps their character, be they round, pointed or looped.
+fn average_spot(stroke: Stroke, waves: [Wave], step: Int) -> Spot {
+  var angles = 0, radii = 0
+  for wave in waves {
+    // A border runs clockwise, so a wave that went the other way is read backward.
+    (from, to) = if wave.sweep() > 0 { (wave.start, wave.end) } else { (wave.end, wave.start) }
+    spot = stroke.at(part_way(from.time, to.time, step))
+    angles += spot.angle - part_way(from.angle, to.angle, step)
+
+    // This takes out the hand's drift, so that the wave ends as far out as it began.
+    radii += spot.radius - part_way(from.radius, to.radius, step) + (from.radius + to.radius) / 2
+  }
+
+  Spot { angle: angles / waves.size, radius: (radii / waves.size).clamp(0, reach) }
+}
+
+fn part_way(from: Int, to: Int, step: Int) -> Int { from + (to - from) * step / steps_per_wave }

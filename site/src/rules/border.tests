@@ -1,0 +1,101 @@
+import math { pi }
+import random
+import ./gesture { Gesture, kicked_wheel }
+import ./stroke { Sample }
+import ./waves { turning_points }
+
+const petals = Gesture { duration_ms: 4_400, radius: 0.7, depth: 0.06, wave_ms: 400, wobble: 1.0 }
+
+fn border_of(hand: Gesture) -> Border { offer_for(hand.trail(kicked_wheel(1))).border }
+
+// Counts the waves as an eye would, by how often the line rises through its middle.
+fn rises(outline: [Spot]) -> Int {
+  middle = outline.sum(spot => spot.radius) / outline.size
+  var count = 0
+  for i in 1..outline.size {
+    if outline[i - 1].radius < middle <= outline[i].radius { count += 1 }
+  }
+
+  count
+}
+
+fn doubles_back(outline: [Spot]) -> Bool { outline != outline.sorted_by(spot => spot.angle) }
+
+// Ten waves are timed, from 0.2 s to 4.2 s. By calculus the wheel makes 0.913 of a turn in that
+// time, which is 10.95 waves a turn.
+test "a wavering hand gets eleven even waves, at its own place and size" {
+  outline = border_of(petals).outline()
+  radii = outline.map(spot => spot.radius).sorted()
+  expect rises(outline) == 11
+  expect 6_250 < radii[0] < 6_550 and 7_450 < radii[radii.size - 1] < 7_750
+}
+
+type Tempo = Int where 200 <= it <= 1_000
+type Kicks = Int where 1 <= it <= 4
+
+test "the border that's drawn has the count that calculus gives" (wave_ms: Tempo, kicks: Kicks) {
+  hand = Gesture { ..petals, duration_ms: 9 * wave_ms, wave_ms, wobble: 0.0 }
+  border = offer_for(hand.trail(kicked_wheel(kicks))).border
+
+  (from, to) = (0.5 * F64(wave_ms) / 1000.0, 8.5 * F64(wave_ms) / 1000.0)
+  decay = (-from / 30.0).exp() - (-to / 30.0).exp()
+  turns = (0.25 * F64(kicks) + 0.06) * 30.0 * decay - 0.06 * (to - from)
+  expect F64(rises(border.outline())).is_near(8.0 / turns, 0.51)
+}
+
+test "a hand that circles gets loops, and one that only wiggles doesn't" {
+  expect doubles_back(border_of(Gesture { ..petals, sway: 0.1 }).outline())
+  expect not doubles_back(border_of(petals).outline())
+}
+
+test "a drifting hand leaves no step between one wave and the next" {
+  level = border_of(Gesture { ..petals, wobble: 0.0 })
+  drifting = border_of(Gesture { ..petals, wobble: 0.0, radius: 0.5, drift: 0.3 })
+  expect (join_step(drifting) - join_step(level)).abs() < 20
+}
+
+fn join_step(border: Border) -> Int { border.spot(0).radius - border.spot(-1).radius }
+
+test "a stroke that runs counterclockwise gets as many waves" {
+  samples = petals.trail(kicked_wheel(1)).samples.map(it => Sample { ..it, angle: -it.angle })
+  expect rises(offer_for(Stroke { samples }).border.outline()) == 11
+}
+
+test "a ring, a spiral and a wiggle on a still wheel get no border" {
+  expect border_of(Gesture { ..petals, depth: 0.0, drift: each(0.0, -0.5) }) fails Miss.too_few
+  expect offer_for(petals.trail(kicked_wheel(0))) fails Miss.not_turning
+}
+
+test "a short wiggle at the start of a long ring gets no border" {
+  var stroke = Gesture { ..petals, duration_ms: 2_000 }.trail(kicked_wheel(1))
+  stroke.samples.push(Sample { time: 9_000, angle: 2 * turn, radius: 7_000 })
+  expect offer_for(stroke) fails Miss.unsteady
+}
+
+// Twenty swings, each of which takes from 80 to 700 ms and reaches a random distance.
+fn scribble(seed: Int) -> Stroke {
+  var rng = random.new(seed), samples = List<Sample>(), from = 5_000
+  for swing in 0..20 {
+    to = 5_000 + rng.between(100, 2_000) * if swing % 2 == 0 { 1 } else { -1 }
+    frames = rng.between(5, 44)
+    for frame in 0..frames {
+      eased = (1.0 - (pi * F64(frame) / F64(frames)).cos()) / 2.0
+      radius = from + (F64(to - from) * eased).to_int_clamped()
+      samples.push(Sample { time: 16 * samples.size, angle: 3_000 * samples.size, radius })
+    }
+
+    from = to
+  }
+
+  Stroke { samples }
+}
+
+test "hardly any scribble is even enough by chance to pass for a rhythm" {
+  var offers = 0
+  for seed in 0..200 {
+    _ = offer_for(scribble(seed)) catch _ { continue }
+    offers += 1
+  }
+
+  expect offers <= 10
+}

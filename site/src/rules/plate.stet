@@ -1,0 +1,82 @@
+// A plate and its decoration. Other files can't write `marks`, so only `even_last` replaces one.
+import json { Json }
+import ./border { Border, Offer, is_nearest, offer_for }
+import ./materials { Nozzle, Slip }
+import ./polar { Spot }
+import ./rhythm { is_steady }
+import ./stroke { Stroke }
+import ./waves { find_waves }
+
+pub type Line = drawn(Stroke) | evened(Border)
+pub Line is Json
+
+pub fn Line.spots(self) -> List<Spot> {
+  match self {
+    :drawn(stroke) => stroke.samples.map(sample => sample.spot())
+    :evened(border) => border.outline()
+  }
+}
+
+pub data Mark is Json { slip: Slip, nozzle: Nozzle, line: Line }
+
+// `ground` is the slip that the whole plate was dipped in. Later marks lie over earlier ones.
+pub type Plate { pub ground: Slip, pub readonly marks: List<Mark> }
+pub Plate is Json
+
+pub fn Plate.new(ground: Slip) -> Plate { Plate { ground, marks: [] } }
+
+pub fn Plate.add(edit self, take stroke: Stroke, slip: Slip, nozzle: Nozzle) {
+  claim @marks == old @marks + [Mark { slip, nozzle, line: :drawn(old stroke) }]
+
+  @marks.push(Mark { slip, nozzle, line: :drawn(stroke) })
+}
+
+// The border that `even_last` would make.
+pub fn Plate.offer(self) -> Offer? {
+  :drawn(stroke) = (try @marks.last()).line else return none
+  offer_for(stroke) catch _ { return none }
+}
+
+// Puts a border in place of the newest stroke, if that has a steady rhythm.
+pub fn Plate.even_last(edit self) {
+  claim @marks.size == old @marks.size
+  claim every i in 0..@marks.size - 1 { @marks[i] == (old @marks)[i] }
+  claim every i, before in old @marks { @marks[i] == before or corrects(@marks[i], before) }
+
+  offer = @offer() else return
+  @marks[@marks.size - 1].line = :evened(offer.border)
+}
+
+// The one change that a mark may undergo.
+spec fn corrects(after: Mark, before: Mark) -> Bool {
+  :drawn(stroke) = before.line else return false
+  :evened(border) = after.line else return false
+  is_steady(find_waves(stroke))
+    and is_nearest(border.waves, stroke)
+    and after.slip == before.slip
+    and after.nozzle == before.nozzle
+}
+
+// For example, "Cobalt plate with 2 freehand lines and borders of 11 and 16 waves".
+pub fn Plate.describe(self) -> Text {
+  var counts = List<Int>(), parts = List<Text>()
+  for mark in @marks {
+    if mark.line is :evened(border) { counts.push(border.waves) }
+  }
+
+  freehand = @marks.size - counts.size
+  if freehand > 0 {
+    parts.push(freehand.with_noun("freehand line", "freehand lines"))
+  }
+
+  if not counts.is_empty() { parts.push(describe_borders(counts)) }
+  if parts.is_empty() { parts.push("no decoration") }
+  "{@ground.label} plate with {parts.join(" and ")}"
+}
+
+fn describe_borders(counts: [Int]) -> Text {
+  last = counts[counts.size - 1]
+  if counts.size == 1 { return "a border of {last.with_noun("wave", "waves")}" }
+  others = counts[..counts.size - 1].map(count => "{count}")
+  "borders of {others.join(", ")} and {last} waves"
+}

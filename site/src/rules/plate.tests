@@ -1,0 +1,40 @@
+import ./gesture { Gesture, kicked_wheel }
+
+const ring = Gesture { duration_ms: 4_400, radius: 0.7 }
+const petals = Gesture { ..ring, depth: 0.06, wave_ms: 400 }
+
+fn trail(edit plate: Plate, hand: Gesture) { plate.add(hand.trail(kicked_wheel(1)), :cream, :fine) }
+
+test "a steady stroke becomes the border that was offered, once" {
+  var plate = Plate(:cobalt)
+  trail(edit plate, petals)
+  offer = plate.offer() else panic("steady petals get an offer")
+  for _ in 0..2 {
+    plate.even_last()
+    expect plate.marks == [Mark { slip: :cream, nozzle: :fine, line: :evened(offer.border) }]
+    expect plate.offer() is none
+  }
+}
+
+test "only the newest stroke is on offer" {
+  var plate = Plate(:cobalt)
+  expect plate.offer() is none
+  trail(edit plate, petals)
+  trail(edit plate, ring)
+  expect plate.offer() is none
+}
+
+test "a plate is described by what's on it" {
+  var plate = Plate(:rust)
+  expect plate.describe() == "Rust plate with no decoration"
+  trail(edit plate, petals)
+  expect plate.describe() == "Rust plate with 1 freehand line"
+  plate.even_last()
+  expect plate.describe() == "Rust plate with a border of 11 waves"
+  for hand in [ring, Gesture { ..petals, wave_ms: 200 }, ring, petals] {
+    trail(edit plate, hand)
+    plate.even_last()
+  }
+
+  expect plate.describe() == "Rust plate with 2 freehand lines and borders of 11, 22 and 11 waves"
+}

@@ -2,7 +2,6 @@ import math { pi }
 import random
 import ./gesture { Gesture, kicked_wheel }
 import ./stroke { Sample }
-import ./waves { turning_points }
 
 const petals = Gesture { duration_ms: 4_400, radius: 0.7, depth: 0.06, wave_ms: 400, wobble: 1.0 }
 

@@ -1,13 +1,16 @@
 // The wheel from above. What seldom changes is painted once, and stamped into each frame.
 import browser
-import ../rules/plate { Plate }
-import ../rules/polar { radians }
+import ../rules/materials { Nozzle, Slip }
+import ../rules/plate { Mark }
+import ../rules/polar { Spot, radians }
 import ../rules/wheel { Wheel }
 import ./clay
+import ./face { Face }
 import ./flywheel { flywheel_radius, paint_flywheel }
 import ./sheet { Sheet }
+import ./trail { paint_trail, path_along }
 
-pub type Scene { screen: Sheet, flywheel: Sheet, daylight: Sheet, face: Sheet }
+pub type Scene { pub readonly screen: Sheet, flywheel: Sheet, daylight: Sheet, face: Face }
 
 pub fn Scene.new(canvas: HTMLCanvasElement, pixels: Int) -> Scene {
   plate_pixels = (F64(pixels) / flywheel_radius).ceil().to_int_clamped()
@@ -15,15 +18,24 @@ pub fn Scene.new(canvas: HTMLCanvasElement, pixels: Int) -> Scene {
   paint_flywheel(flywheel.pen)
   daylight = Sheet(plate_pixels, 1.0)
   clay.paint_daylight(daylight.pen)
-  face = Sheet(plate_pixels, 1.0)
-  clay.paint_ground(face.pen, Plate(:cobalt).ground.raw)
+  face = Face(plate_pixels)
   Scene { screen: Sheet.on(canvas, pixels, flywheel_radius), flywheel, daylight, face }
 }
 
-pub fn Scene.paint_wheel(self, wheel: Wheel) {
+pub fn Scene.paint_wheel(edit self, wheel: Wheel, ground: Slip, marks: [Mark]) {
+  @face.update(ground, marks)
   @screen.clear()
   @screen.stamp(@flywheel, rotation: -radians(wheel.angle))
   clay.paint_shadow(@screen.pen)
-  @screen.stamp(@face, rotation: -radians(wheel.angle))
+  @face.stamp_on(@screen, wheel)
   @screen.stamp(@daylight)
+}
+
+// Paints slip that's still on the move, and so isn't part of the face yet.
+pub fn Scene.paint_wet(self, wheel: Wheel, spots: [Spot], slip: Slip, nozzle: Nozzle) {
+  paint_trail(@screen.pen, path_in_room(wheel, spots), slip, nozzle)
+}
+
+fn path_in_room(wheel: Wheel, spots: [Spot]) -> Path2D {
+  path_along(spots.map(spot => Spot { ..spot, angle: spot.angle - wheel.angle }))
 }

@@ -12,7 +12,7 @@ pub Line is Json
 
 pub fn Line.spots(self) -> List<Spot> {
   match self {
-    :drawn(stroke) => stroke.samples.map(sample => sample.spot())
+    :drawn(stroke) => stroke.spots()
     :evened(border) => border.outline()
   }
 }

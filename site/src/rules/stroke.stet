@@ -20,6 +20,7 @@ pub fn Stroke.new(nozzle: Spot, wheel: Wheel) -> Stroke {
 
 pub fn Stroke.first(self) -> Sample { @samples[0] }
 pub fn Stroke.last(self) -> Sample { @samples[@samples.size - 1] }
+pub fn Stroke.spots(self) -> List<Spot> { @samples.map(sample => sample.spot()) }
 pub fn Stroke.duration(self) -> Int { @last().time - @first().time }
 
 // How far round the plate the stroke went. It's negative if the hand outran the wheel.

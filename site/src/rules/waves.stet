@@ -28,7 +28,7 @@ pub fn find_waves(stroke: Stroke) -> List<Wave> {
 }
 
 // The positions of the samples at which the hand turned back. Crests and troughs alternate.
-pub fn turning_points(samples: [Sample]) -> List<Int> {
+fn turning_points(samples: [Sample]) -> List<Int> {
   var turns = List<Int>(), farthest = 0, heading = 0
   for i, sample in samples {
     moved = sample.radius - samples[farthest].radius

@@ -5,4 +5,9 @@ canvas {
   margin-inline: auto;
   border-radius: 50%;
   box-shadow: 0.6rem 1rem 2.5rem #000a;
+  cursor: pointer;
+  touch-action: none;
+  user-select: none;
 }
+
+.aiming { cursor: crosshair }

@@ -1,6 +1,9 @@
-// The canvas that shows the wheel.
+// The canvas that shows the wheel, and takes the pointer.
 import browser
 import ../paint/scene { Scene }
+import ../paint/trailer { paint_trailer }
+import ../state/decoration
+import ../state/pointer
 import ../state/studio
 
 const most_pixels = 1_600
@@ -17,7 +20,7 @@ pub view Stage() {
   }
 
   task repaint {
-    restart on @pixels, studio.wheel
+    restart on @pixels, studio.wheel, studio.tip, studio.stroke, decoration.plate
 
     if edit @scene is some(scene) { paint(edit scene) }
   }
@@ -25,9 +28,25 @@ pub view Stage() {
   <canvas
     id="wheel"
     role="img"
-    aria-label="The wheel"
+    aria-label={decoration.plate.describe()}
+    class.aiming={studio.tip is not none}
+    on.pointerdown={pointer.press(event)}
+    on.pointermove={pointer.move(event)}
+    on.pointerup={pointer.lift(event)}
+    on.pointercancel={pointer.leave(event)}
+    on.pointerleave={pointer.leave(event)}
+    on.contextmenu={if studio.is_trailing { event.prevent_default() }}
     on.mount={ResizeObserver(_ => fit(element)).observe(element)}
   ></canvas>
 }
 
-fn paint(edit scene: Scene) { scene.paint_wheel(studio.wheel) }
+fn paint(edit scene: Scene) {
+  scene.paint_wheel(studio.wheel, decoration.plate.ground, decoration.plate.marks)
+  if studio.stroke is some(stroke) {
+    scene.paint_wet(studio.wheel, stroke.spots(), studio.slip, studio.nozzle)
+  }
+
+  if studio.tip is some(tip) {
+    paint_trailer(scene.screen.pen, tip.point(), studio.slip, studio.nozzle, studio.is_trailing)
+  }
+}

@@ -8,15 +8,15 @@
   --wheel-size: min(100vw - 2rem, 72svh);
 }
 
-body { background: radial-gradient(70rem 46rem at 40% 14rem, #3d2e25, #1b1512) no-repeat #1b1512 }
-main { margin: 0; padding: 0; max-width: none }
-h1, h2 { margin: 0; font-weight: 400; line-height: 1.1 }
+main { min-height: 100svh; background: radial-gradient(70rem 46rem at 42% 14rem, #3d2e25, #1b1512) }
+h1, h2 { margin: 0; font-family: var(--font-heading); font-weight: 400; line-height: 1.1 }
 h1 { font-size: 1.7rem }
 h2 { font-size: 1.4rem }
 
 .studio { display: grid; gap: 1rem; max-width: 50rem; margin-inline: auto; padding: 1rem }
 .studio > header p { margin: 0.4rem 0 0 }
 .bench { position: relative }
+.beside { display: grid; align-content: start; gap: 0.75rem }
 
 @media (min-width: 68rem) {
   :root { --wheel-size: clamp(27rem, 100svh - 13rem, 100vw - 41rem) }
@@ -36,4 +36,5 @@ h2 { font-size: 1.4rem }
 
   .studio > header { grid-area: title }
   .bench { grid-area: bench }
+  .beside { grid-area: coach }
 }

@@ -1,3 +1,4 @@
+import ./views/coach { Coach }
 import ./views/pedals { Pedals }
 import ./views/stage { Stage }
 
@@ -11,6 +12,9 @@ view Page() {
       <div class="bench">
         <Stage/>
         <Pedals/>
+      </div>
+      <div class="beside">
+        <Coach/>
       </div>
     </div>
   </main>

@@ -6,7 +6,7 @@ pub fn wheel() -> Text { css("#wheel") }
 
 pub fn open_studio() -> BrowserTab {
   tab = open_tab("/")
-  tab.set_frame_rate(20)
+  tab.set_frame_rate(10)
   wait(100ms)
   tab
 }
@@ -30,6 +30,35 @@ pub fn hold(tab: BrowserTab, x: F64, y: F64, time: Duration = 0s) {
   put_down_trailer(tab)
 }
 
+// Zigzags between 0.6 and 0.8 from the center. Each swing takes one of these times.
+pub fn start_wiggle(tab: BrowserTab, swings_ms: [Int]) {
+  point(tab, 0.6, 0.0)
+  tab.pointer_down()
+  for i, ms in swings_ms {
+    frames = ms / 100
+    for frame in 1..=frames {
+      gone = 0.2 * F64(frame) / F64(frames)
+      point(tab, if i % 2 == 0 { 0.6 + gone } else { 0.8 - gone }, 0.0)
+      wait(100ms)
+    }
+  }
+}
+
+pub fn wiggle(tab: BrowserTab, swings_ms: [Int]) {
+  start_wiggle(tab, swings_ms)
+  tab.pointer_up()
+  put_down_trailer(tab)
+}
+
+// Four waves are timed, from 0.3 s to 1.9 s after the kick. By calculus the wheel makes 0.382 of a
+// turn in that time, which is 10.47 waves a turn.
+pub fn make_petals(tab: BrowserTab) {
+  tab.click("Kick")
+  wiggle(tab, [200; 12])
+}
+
+pub fn advice(tab: BrowserTab) -> List<Text> { tab.texts(css(".coach h2, .coach p")) }
+
 pub fn put_down_trailer(tab: BrowserTab) { tab.hover(css("h1")) }
 
 pub fn speed(tab: BrowserTab) -> Text { tab.texts(css("#speed"))[0] }
@@ -43,15 +72,18 @@ pub fn color(tab: BrowserTab, x: F64, y: F64) -> TestColor {
   tab.color_at(wheel(), left, top)
 }
 
-pub fn is_cream(tab: BrowserTab, x: F64, y: F64) -> Bool {
-  found = color(tab, x, y)
+pub fn is_cream(tab: BrowserTab, x: F64, y: F64) -> Bool { looks_cream(color(tab, x, y)) }
+
+fn looks_cream(found: TestColor) -> Bool {
   found.r > 170 and found.g > 160 and found.r > found.b > 140
 }
 
 // Which of `count` places round a circle have cream slip, clockwise from three o'clock.
 pub fn cream_round(tab: BrowserTab, radius: F64, count: Size) -> List<Bool> {
+  (middle, _) = pixel(tab, 0.0, 0.0)
+  reach = middle * radius / 1.3
   List.filled_by(count, i => {
     angle = tau * F64(i) / F64(count)
-    is_cream(tab, radius * angle.cos(), radius * angle.sin())
+    looks_cream(tab.color_at(wheel(), middle + reach * angle.cos(), middle + reach * angle.sin()))
   })
 }

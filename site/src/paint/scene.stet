@@ -36,6 +36,21 @@ pub fn Scene.paint_wet(self, wheel: Wheel, spots: [Spot], slip: Slip, nozzle: No
   paint_trail(@screen.pen, path_in_room(wheel, spots), slip, nozzle)
 }
 
+// A dotted line where a border would go.
+pub fn Scene.paint_guide(self, wheel: Wheel, spots: [Spot]) {
+  pen = @screen.pen
+  path = path_in_room(wheel, spots)
+  pen.save()
+  pen.set_line_dash([0.001, 0.026])
+  for (color, width) in [("#00000090", 0.018), ("#ffb469", 0.011)] {
+    pen.stroke_style = color
+    pen.line_width = width
+    pen.stroke(path)
+  }
+
+  pen.restore()
+}
+
 fn path_in_room(wheel: Wheel, spots: [Spot]) -> Path2D {
   path_along(spots.map(spot => Spot { ..spot, angle: spot.angle - wheel.angle }))
 }

@@ -16,6 +16,9 @@ pub var tip: Spot? = none
 pub var stroke: Stroke? = none
 pub live is_trailing = @stroke is not none
 
+// A new stroke sets aside the offer on the last one.
+pub live offer = if @is_trailing { none } else { decoration.offer }
+
 pub fn kick() { @wheel.kick() }
 pub fn brake() { @wheel.brake() }
 

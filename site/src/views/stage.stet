@@ -20,7 +20,7 @@ pub view Stage() {
   }
 
   task repaint {
-    restart on @pixels, studio.wheel, studio.tip, studio.stroke, decoration.plate
+    restart on @pixels, studio.wheel, studio.tip, studio.stroke, studio.offer, decoration.plate
 
     if edit @scene is some(scene) { paint(edit scene) }
   }
@@ -42,6 +42,7 @@ pub view Stage() {
 
 fn paint(edit scene: Scene) {
   scene.paint_wheel(studio.wheel, decoration.plate.ground, decoration.plate.marks)
+  if studio.offer is some(offer) { scene.paint_guide(studio.wheel, offer.border.outline()) }
   if studio.stroke is some(stroke) {
     scene.paint_wet(studio.wheel, stroke.spots(), studio.slip, studio.nozzle)
   }

@@ -1,0 +1,56 @@
+// What the page says about the stroke that was just made, or about what to try next.
+import ./border { offer_for }
+import ./plate { Plate }
+import ./polar { turn }
+import ./rhythm { Miss }
+import ./stroke { Stroke }
+
+pub data Advice { title: Text, detail: Text }
+
+fn say(title: Str, detail: Str) -> Advice { Advice { title, detail } }
+
+pub fn during(stroke: Stroke) -> Advice {
+  _ = offer_for(stroke) catch _ {
+    return say("Trailing", "For petals, wiggle toward the rim and back, at an even beat.")
+  }
+
+  say("That's a rhythm", "Keep it up for about one turn, and then let go.")
+}
+
+pub fn between_strokes(plate: Plate, is_turning: Bool) -> Advice {
+  if plate.marks.last() is some(mark) {
+    return match mark.line {
+      :drawn(stroke) => after(stroke)
+      :evened(border) => say(
+        "{border.waves.with_noun("wave", "waves")}, and no seam",
+        "Add another band, or fire the plate. Moving in small circles makes loops.",
+      )
+    }
+  }
+
+  if not is_turning {
+    return say("Kick the wheel", "Press Kick, or tap the wooden flywheel.")
+  }
+
+  say("Now press on the plate", "Hold still for a ring, drift for a spiral, or wiggle for petals.")
+}
+
+fn after(stroke: Stroke) -> Advice {
+  _ = offer_for(stroke) catch miss {
+    if miss == :too_few and stroke.sweep().abs() >= turn {
+      return say("All the way round", "For petals, wiggle toward the rim and back as you go.")
+    }
+
+    return say("Left as drawn", reason(miss))
+  }
+
+  say("Kept as drawn", "It stays just as your hand made it.")
+}
+
+table reason(miss: Miss) -> Str {
+  :too_few     => "For a border, wiggle in and out five times or more while the wheel turns."
+  :unsteady    => "That had no steady rhythm. For a border, try counting a beat as you wiggle."
+  :not_turning => "Those waves didn't travel round the plate. Give the wheel a kick."
+  :too_crowded => "Those waves are too crowded for a border. Give the wheel a kick."
+  :too_sparse  => "The wheel is too fast for waves that slow. Brake, or wiggle faster."
+}

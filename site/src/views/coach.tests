@@ -1,0 +1,97 @@
+import test_tabs { BrowserTab, css, wait }
+import ../potter {
+  advice, cream_round, hold, make_petals, open_studio, start_wiggle, stop_wheel, wheel, wiggle,
+}
+
+with test_tabs
+
+// How many separate runs of true there are, going round a circle.
+fn runs(round: [Bool]) -> Int {
+  var count = 0
+  for i, is_on in round {
+    if is_on and not round[(i + 1) % round.size] { count += 1 }
+  }
+
+  count
+}
+
+fn sketch_points(tab: BrowserTab, button: Str) -> List<Text> {
+  points = tab.attribute(css(".choices {button} polyline"), "points") else panic("no sketch")
+  points.words().list().map(word => "{word}")
+}
+
+fn distance(point: Str) -> F64 {
+  [x, y] = point.split(',').list().filter_map(part => part.to_float()) else panic("not a point")
+  x.hypot(y)
+}
+
+test "a steady wiggle is evened into the nearest whole number of waves, all the way round" {
+  set_time_limit(120s)
+  tab = open_studio()
+  make_petals(tab)
+  expect advice(tab) == ["Close the border?", "Your hand made 10.4 waves a turn."]
+  tab.click("Even to 10")
+  expect advice(tab)[0] == "10 waves, and no seam"
+  expect tab.name_of(wheel()) == "Cobalt plate with a border of 10 waves"
+
+  // Each wave crosses the middle of the band twice.
+  stop_wheel(tab)
+  wait(2s)
+  expect runs(cream_round(tab, 0.7, 240)) == 20
+}
+
+test "the offer's sketches show the open stroke and the closed border" {
+  set_time_limit(120s)
+  tab = open_studio()
+  make_petals(tab)
+  (drawn, evened) = (sketch_points(tab, "button:first-child"), sketch_points(tab, ".primary"))
+  expect drawn.first() != drawn.last() and evened.first() == evened.last()
+  expect runs(drawn.map(point => distance(point) > 83.0)) == 6
+  expect runs(evened.map(point => distance(point) > 83.0)) == 10
+}
+
+test "an offer can be turned down, and the next stroke gets its own" {
+  set_time_limit(120s)
+  tab = open_studio()
+  make_petals(tab)
+  tab.click("Keep as drawn")
+  expect advice(tab)[0] == "Kept as drawn"
+  stop_wheel(tab)
+  make_petals(tab)
+  tab.click("Even to 10")
+  expect tab.name_of(wheel()) == "Cobalt plate with 1 freehand line and a border of 10 waves"
+}
+
+test "an offer that's ignored leaves the stroke as drawn" {
+  set_time_limit(120s)
+  tab = open_studio()
+  make_petals(tab)
+  hold(tab, 0.3, 0.0, time: 6s)
+  expect advice(tab)[0] == "All the way round"
+  expect tab.name_of(wheel()) == "Cobalt plate with 2 freehand lines"
+}
+
+test "a wiggle with no steady rhythm gets no offer" {
+  set_time_limit(120s)
+  tab = open_studio()
+  tab.click("Kick")
+  wiggle(tab, [100, 100, 100, 100, 500, 450, 100, 150, 600, 100, 100, 300])
+  expect advice(tab)[0] == "Left as drawn" and advice(tab)[1].contains("no steady rhythm")
+}
+
+test "a wiggle on a still wheel is told to kick" {
+  set_time_limit(120s)
+  tab = open_studio()
+  wiggle(tab, [100; 12])
+  expect advice(tab)[1] == "Those waves didn't travel round the plate. Give the wheel a kick."
+}
+
+test "the advice leads from the kick to a rhythm, which five wiggles are enough for" {
+  set_time_limit(120s)
+  tab = open_studio()
+  expect advice(tab)[0] == "Kick the wheel"
+  tab.click("Kick")
+  expect advice(tab)[0] == "Now press on the plate"
+  start_wiggle(tab, [200; 10])
+  expect advice(tab)[0] == "That's a rhythm"
+}

@@ -5,7 +5,7 @@ import ./rhythm { Miss, Pace, WaveCount, is_steady, measure }
 import ./stroke { Stroke }
 import ./waves { Wave, find_waves }
 
-const steps_per_wave = 32
+pub const steps_per_wave = 32
 
 // The motif is the wave's shape. Its angles say how far each step leads or lags an even pace,
 // which is what lets a wave lean, or curl into a loop.

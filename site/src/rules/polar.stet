@@ -25,6 +25,14 @@ pub fn Spot.point(self) -> Point {
   Point { x: distance * radians(@angle).cos(), y: distance * radians(@angle).sin() }
 }
 
+// The spot that's `part` out of `whole` of the way to another.
+pub fn Spot.toward(self, other: Spot, part: Int, whole: Int) -> Spot {
+  Spot {
+    angle: @angle + (other.angle - @angle) * part / whole,
+    radius: @radius + (other.radius - @radius) * part / whole,
+  }
+}
+
 pub fn Point.distance(self) -> F64 { @x.hypot(@y) }
 
 // The nearest spot that the nozzle can reach.

@@ -39,9 +39,5 @@ pub fn Stroke.at(self, time: Int) -> Spot {
   next = @samples.partition_point(sample => sample.time <= time)
   after = @samples.get(next) else return @last().spot()
   before = @samples.get(next - 1) else return @first().spot()
-  (part, whole) = (time - before.time, after.time - before.time)
-  Spot {
-    angle: before.angle + (after.angle - before.angle) * part / whole,
-    radius: before.radius + (after.radius - before.radius) * part / whole,
-  }
+  before.spot().toward(after.spot(), time - before.time, after.time - before.time)
 }

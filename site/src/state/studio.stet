@@ -45,7 +45,7 @@ task release_on_leaving {
 }
 
 task run_frames {
-  run while @rpm > 0 or @is_trailing
+  run while @rpm > 0 or @is_trailing or decoration.is_settling
 
   // Whole milliseconds are taken from each time and not each gap, so that no time is lost.
   var last_frame = (await Window.next_frame()).round()
@@ -58,6 +58,7 @@ task run_frames {
 
 fn advance(ms: StepMs) {
   @wheel.coast(ms)
+  decoration.settle(ms)
   extend_stroke(ms)
   if @stroke is some(stroke) and stroke.is_spent() { release() }
 }

@@ -20,7 +20,13 @@ pub view Stage() {
   }
 
   task repaint {
-    restart on @pixels, studio.wheel, studio.tip, studio.stroke, studio.offer, decoration.plate
+    restart on @pixels,
+      studio.wheel,
+      studio.tip,
+      studio.stroke,
+      studio.offer,
+      decoration.plate,
+      decoration.settling
 
     if edit @scene is some(scene) { paint(edit scene) }
   }
@@ -41,7 +47,7 @@ pub view Stage() {
 }
 
 fn paint(edit scene: Scene) {
-  scene.paint_wheel(studio.wheel, decoration.plate.ground, decoration.plate.marks)
+  paint_plate(edit scene)
   if studio.offer is some(offer) { scene.paint_guide(studio.wheel, offer.border.outline()) }
   if studio.stroke is some(stroke) {
     scene.paint_wet(studio.wheel, stroke.spots(), studio.slip, studio.nozzle)
@@ -49,5 +55,15 @@ fn paint(edit scene: Scene) {
 
   if studio.tip is some(tip) {
     paint_trailer(scene.screen.pen, tip.point(), studio.slip, studio.nozzle, studio.is_trailing)
+  }
+}
+
+fn paint_plate(edit scene: Scene) {
+  plate = decoration.plate
+  if decoration.settling is some(settling) and plate.marks.last() is some(newest) {
+    scene.paint_wheel(studio.wheel, plate.ground, plate.marks[..plate.marks.size - 1])
+    scene.paint_wet(studio.wheel, settling.spots(), newest.slip, newest.nozzle)
+  } else {
+    scene.paint_wheel(studio.wheel, plate.ground, plate.marks)
   }
 }

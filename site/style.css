@@ -17,6 +17,7 @@ h2 { font-size: 1.4rem }
 .studio > header p { margin: 0.4rem 0 0 }
 .bench { position: relative }
 .beside { display: grid; align-content: start; gap: 0.75rem }
+.tools { display: grid; align-content: start; gap: 1.4rem; --gap: 0.3rem }
 
 @media (min-width: 68rem) {
   :root { --wheel-size: clamp(27rem, 100svh - 13rem, 100vw - 41rem) }
@@ -37,4 +38,5 @@ h2 { font-size: 1.4rem }
   .studio > header { grid-area: title }
   .bench { grid-area: bench }
   .beside { grid-area: coach }
+  .tools { grid-area: tools; padding-top: 0.75rem }
 }

@@ -1,6 +1,8 @@
+import widgets/tooltips
 import ./views/coach { Coach }
 import ./views/pedals { Pedals }
 import ./views/stage { Stage }
+import ./views/tools { Tools }
 
 view Page() {
   <main class="dark">
@@ -16,6 +18,8 @@ view Page() {
       <div class="beside">
         <Coach/>
       </div>
+      <Tools/>
     </div>
+    <tooltips.Tooltips/>
   </main>
 }

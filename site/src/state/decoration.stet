@@ -1,10 +1,16 @@
 // The plate that's on the wheel, and the offer to even its newest stroke.
+import extra/undo { History }
 import ../rules/materials { Nozzle, Slip }
 import ../rules/plate { Plate }
 import ../rules/settling { Settling }
 import ../rules/stroke { Stroke }
 
 pub var plate = Plate(:cobalt)
+pub live is_bare = @plate.marks.is_empty()
+
+var history = History<Plate>.new(max_steps: 100)
+pub live can_undo = @history.can_undo()
+pub live can_redo = @history.can_redo()
 
 var is_declined = false
 pub live offer = if @is_declined { none } else { @plate.offer() }
@@ -14,16 +20,31 @@ pub var settling: Settling? = none
 pub live is_settling = @settling is not none
 
 pub fn add(stroke: Stroke, slip: Slip, nozzle: Nozzle) {
-  @plate.add(stroke, slip, nozzle)
+  change(it => it.add(stroke, slip, nozzle))
   @is_declined = false
-  @settling = none
+}
+
+pub fn dip(ground: Slip) { change(it => it.ground = ground) }
+pub fn wipe() { change(it => it = Plate(it.ground)) }
+
+pub fn step_back() {
+  var earlier = @plate
+  if @history.undo(edit earlier) { put(earlier) }
+  @is_declined = false
+}
+
+pub fn step_forward() {
+  var later = @plate
+  if @history.redo(edit later) { put(later) }
+  @is_declined = false
 }
 
 pub fn accept_offer() {
   accepted = @offer else return
   :drawn(stroke) = @plate.marks[@plate.marks.size - 1].line else panic("an offer is for a stroke")
-  @settling = Settling(stroke, accepted.border)
-  @plate.even_last()
+  sliding = Settling(stroke, accepted.border)
+  change(it => it.even_last())
+  @settling = sliding
 }
 
 pub fn decline_offer() { @is_declined = true }
@@ -31,4 +52,15 @@ pub fn decline_offer() { @is_declined = true }
 pub fn settle(ms: Int) {
   if edit @settling is some(sliding) { sliding.advance(ms) }
   if @settling is some(sliding) and sliding.is_done() { @settling = none }
+}
+
+fn change(make_change: fn(edit Plate)) {
+  var changed = @plate
+  @history.change(edit changed, make_change)
+  put(changed)
+}
+
+fn put(take next: Plate) {
+  @plate = next
+  @settling = none
 }

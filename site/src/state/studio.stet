@@ -22,6 +22,9 @@ pub live offer = if @is_trailing { none } else { decoration.offer }
 pub fn kick() { @wheel.kick() }
 pub fn brake() { @wheel.brake() }
 
+pub fn choose_slip(chosen: Slip) { @slip = chosen }
+pub fn choose_nozzle(chosen: Nozzle) { @nozzle = chosen }
+
 pub fn aim(spot: Spot?) { @tip = spot }
 
 pub fn squeeze() {

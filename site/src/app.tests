@@ -1,4 +1,5 @@
 import test_tabs { css, open_tab, wait }
+import ./potter { hold, is_cream, open_studio, wheel }
 
 with test_tabs
 
@@ -15,4 +16,32 @@ test "the wheel waits for a kick, and then coasts to a stop" {
   expect tab.texts(css("#speed")) == ["5 rpm"]
   wait(30s)
   expect tab.texts(css("#speed")) == ["0 rpm"]
+}
+
+test "an unfinished plate is still on the wheel after a reload" {
+  tab = open_studio()
+  tab.click("Iron plate")
+  hold(tab, 0.3, 0.2)
+  tab.reload()
+  wait(100ms)
+  expect tab.name_of(wheel()) == "Iron plate with 1 freehand line"
+  expect tab.is_checked("Iron plate") and is_cream(tab, 0.3, 0.2)
+}
+
+test "two tabs add to the same plate, and neither can undo the other's work" {
+  first = open_studio()
+  hold(first, 0.3, 0.0)
+  second = open_studio()
+  hold(second, -0.3, 0.0)
+  wait(100ms)
+  expect first.name_of(wheel()) == "Cobalt plate with 2 freehand lines"
+  expect first.is_disabled("Undo")
+}
+
+test "slip still goes on when the browser has no room to save it" {
+  tab = open_studio()
+  tab.set_storage_full(true)
+  hold(tab, 0.3, 0.0)
+  hold(tab, -0.3, 0.0)
+  expect tab.name_of(wheel()) == "Cobalt plate with 2 freehand lines"
 }

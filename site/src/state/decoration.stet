@@ -1,11 +1,13 @@
 // The plate that's on the wheel, and the offer to even its newest stroke.
 import extra/undo { History }
+import storage
 import ../rules/materials { Nozzle, Slip }
 import ../rules/plate { Plate }
 import ../rules/settling { Settling }
 import ../rules/stroke { Stroke }
 
-pub var plate = Plate(:cobalt)
+live saved = storage.slot("plate", Plate(:cobalt), on.outside_change: forget_history())
+pub live plate = @saved.value
 pub live is_bare = @plate.marks.is_empty()
 
 var history = History<Plate>.new(max_steps: 100)
@@ -61,6 +63,11 @@ fn change(make_change: fn(edit Plate)) {
 }
 
 fn put(take next: Plate) {
-  @plate = next
+  @saved.set(next)
+  @settling = none
+}
+
+fn forget_history() {
+  @history.clear()
   @settling = none
 }

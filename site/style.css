@@ -38,5 +38,6 @@ h2 { font-size: 1.4rem }
   .studio > header { grid-area: title }
   .bench { grid-area: bench }
   .beside { grid-area: coach }
+  .kiln { grid-area: kiln }
   .tools { grid-area: tools; padding-top: 0.75rem }
 }

@@ -1,6 +1,8 @@
 import widgets/tooltips
 import ./views/coach { Coach }
+import ./views/kiln { Kiln }
 import ./views/pedals { Pedals }
+import ./views/shelf { Shelf }
 import ./views/stage { Stage }
 import ./views/tools { Tools }
 
@@ -19,7 +21,9 @@ view Page() {
         <Coach/>
       </div>
       <Tools/>
+      <Kiln/>
     </div>
+    <Shelf/>
     <tooltips.Tooltips/>
   </main>
 }

@@ -57,6 +57,13 @@ pub fn make_petals(tab: BrowserTab) {
   wiggle(tab, [200; 12])
 }
 
+pub fn fire(tab: BrowserTab) {
+  tab.click("Fire the plate")
+  wait(1s)
+}
+
+pub fn shelved(tab: BrowserTab) -> List<Text> { tab.texts(css(".shelf button")) }
+
 pub fn advice(tab: BrowserTab) -> List<Text> { tab.texts(css(".coach h2, .coach p")) }
 
 pub fn put_down_trailer(tab: BrowserTab) { tab.hover(css("h1")) }

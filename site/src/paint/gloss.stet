@@ -1,5 +1,4 @@
-// Lights a glazed plate pixel by pixel, so that a window's reflection bends over each ridge of
-// slip.
+// Lights a glazed plate pixel by pixel, so that reflections bend over each ridge of slip.
 import ./clay { lip_start, wall_end, wall_start }
 
 // How high a relief value of 255 stands, and how far melted glaze smooths it, in plate radii.

@@ -26,6 +26,9 @@ pub fn Sheet.clear(self) {
   @pen.clear_rect(-@extent, -@extent, 2.0 * @extent, 2.0 * @extent)
 }
 
+// Red, green, blue and alpha for each pixel.
+pub fn Sheet.read_pixels(self) -> List<u8> { @pen.get_image_data(0, 0, @pixels, @pixels).data.list() }
+
 // Draws another sheet on this one, turned clockwise by `rotation` radians.
 pub fn Sheet.stamp(self, other: Sheet, rotation: F64 = 0.0, opacity: F64 = 1.0) {
   side = 2.0 * other.extent

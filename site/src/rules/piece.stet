@@ -1,0 +1,11 @@
+// A plate that has been glazed and fired.
+import json { Json }
+import ./materials { Glaze }
+import ./plate { Plate }
+
+// Pieces are numbered in the order that they were fired.
+pub data Piece is Json { number: Size, glaze: Glaze, plate: Plate }
+
+pub fn Piece.title(self) -> Text { "Plate {@number}" }
+
+pub fn Piece.describe(self) -> Text { "{@plate.describe()}, under {@glaze.name} glaze" }

@@ -1,0 +1,30 @@
+// The fired pieces, which the browser keeps.
+import page
+import storage
+import ../rules/materials { Glaze }
+import ../rules/piece { Piece }
+import ./decoration
+import ./studio
+
+live records = storage.records<Piece>("shelf")
+
+pub live newest_first = @records.all.keys().sorted_by(id => -(piece(id)?.number else 0))
+
+pub var glaze = Glaze.clear
+
+// The next number isn't known until the shelf has loaded.
+pub live can_fire = not decoration.is_bare and not @records.is_loading
+
+pub fn piece(id: Str) -> Piece? { @records.all.get(id) }
+
+pub fn choose_glaze(chosen: Glaze) { @glaze = chosen }
+
+// The wheel is cleared by a wipe, so that Undo brings the design back to try under another glaze.
+pub fn fire() {
+  if not @can_fire { return }
+  studio.release()
+  number = (@records.all.map((_, fired) => fired.number).max() else 0) + 1
+  id = page.uuid()
+  @records.set(id, Piece { number, glaze: @glaze, plate: decoration.plate })
+  decoration.wipe()
+}

@@ -1,0 +1,39 @@
+import test_tabs { BrowserTab, TestColor, css, wait }
+import ../potter { fire, hold, open_studio, shelved, wheel }
+
+with test_tabs
+
+// The color of the plate at this place on the shelf, `x` radii to the right of its center.
+fn color_on_shelf(tab: BrowserTab, place: Int, x: F64) -> TestColor {
+  target = css(".shelf li:nth-child({place}) canvas")
+  half = tab.bounding_box(target).width / 2.0
+  tab.color_at(target, half + x * half, half)
+}
+
+test "firing moves the plate to the shelf, where it stays" {
+  tab = open_studio()
+  expect tab.is_disabled("Fire the plate")
+  tab.click("Broad nozzle")
+  hold(tab, 0.3, 0.0)
+  fire(tab)
+  expect tab.name_of(wheel()) == "Cobalt plate with no decoration"
+  expect tab.is_disabled("Fire the plate")
+
+  tab.reload()
+  wait(1s)
+  expect shelved(tab) == ["Plate 1"]
+  (dot, ground) = (color_on_shelf(tab, 1, 0.3), color_on_shelf(tab, 1, -0.3))
+  expect dot.r > 200 and ground.b > ground.r + 60
+}
+
+test "Undo brings a fired design back to try in another glaze, and the newest comes first" {
+  tab = open_studio()
+  tab.click("Cream plate")
+  hold(tab, 0.3, 0.0)
+  fire(tab)
+  tab.click("Undo")
+  tab.click("Honey glaze")
+  fire(tab)
+  expect shelved(tab) == ["Plate 2", "Plate 1"]
+  expect color_on_shelf(tab, 1, 0.0).b < 130 and color_on_shelf(tab, 2, 0.0).b > 190
+}

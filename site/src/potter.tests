@@ -62,7 +62,12 @@ pub fn fire(tab: BrowserTab) {
   wait(1s)
 }
 
-pub fn shelved(tab: BrowserTab) -> List<Text> { tab.texts(css(".shelf button")) }
+// The titles that come before the studio's samples.
+pub fn shelved(tab: BrowserTab) -> List<Text> {
+  titles = tab.texts(css(".shelf button"))
+  expect titles[titles.size - 4..] == ["Harvest", "Lace", "Dahlia", "Tide Pool"]
+  titles[..titles.size - 4]
+}
 
 pub fn advice(tab: BrowserTab) -> List<Text> { tab.texts(css(".coach h2, .coach p")) }
 

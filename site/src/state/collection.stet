@@ -3,19 +3,23 @@ import page
 import storage
 import ../rules/materials { Glaze }
 import ../rules/piece { Piece }
+import ../rules/samples { make_samples }
 import ./decoration
 import ./studio
 
 live records = storage.records<Piece>("shelf")
+live samples = Map.of(make_samples(), sample => (sample.title(), sample))
 
-pub live newest_first = @records.all.keys().sorted_by(id => -(piece(id)?.number else 0))
+live newest_first = @records.all.keys().sorted_by(id => -(@records.all.get(id)?.number else 0))
+pub live ids = @newest_first + @samples.keys()
 
 pub var glaze = Glaze.clear
 
 // The next number isn't known until the shelf has loaded.
 pub live can_fire = not decoration.is_bare and not @records.is_loading
 
-pub fn piece(id: Str) -> Piece? { @records.all.get(id) }
+pub fn piece(id: Str) -> Piece? { if is_own(id) { @records.all.get(id) } else { @samples.get(id) } }
+pub fn is_own(id: Str) -> Bool { @records.all.has(id) }
 
 pub fn choose_glaze(chosen: Glaze) { @glaze = chosen }
 

@@ -10,7 +10,7 @@ const thumbnail_pixels = 256
 
 pub view Shelf() {
   <ul class="shelf" aria-label="Shelf" tabindex="-1">
-    for place, id in collection.newest_first key id {
+    for place, id in collection.ids key id {
       piece = collection.piece(id) else continue
       <li>
         <button class="plain">

@@ -1,10 +1,13 @@
+import widgets/dialog
 import widgets/tooltips
+import ./state/collection
 import ./views/coach { Coach }
 import ./views/kiln { Kiln }
 import ./views/pedals { Pedals }
 import ./views/shelf { Shelf }
 import ./views/stage { Stage }
 import ./views/tools { Tools }
+import ./views/viewer { Viewer }
 
 view Page() {
   <main class="dark">
@@ -24,6 +27,10 @@ view Page() {
       <Kiln/>
     </div>
     <Shelf/>
+    if collection.viewing is some(viewing) and collection.piece(viewing.id) is some(piece) {
+      <Viewer key={viewing.id} viewing={viewing} piece={piece}/>
+    }
+    <dialog.ConfirmDialog/>
     <tooltips.Tooltips/>
   </main>
 }

@@ -60,6 +60,8 @@ pub fn make_petals(tab: BrowserTab) {
 pub fn fire(tab: BrowserTab) {
   tab.click("Fire the plate")
   wait(1s)
+  tab.click("Back to the wheel")
+  wait(1s)
 }
 
 // The titles that come before the studio's samples.

@@ -27,7 +27,9 @@ pub fn Sheet.clear(self) {
 }
 
 // Red, green, blue and alpha for each pixel.
-pub fn Sheet.read_pixels(self) -> List<u8> { @pen.get_image_data(0, 0, @pixels, @pixels).data.list() }
+pub fn Sheet.read_pixels(self) -> List<u8> {
+  @pen.get_image_data(0, 0, @pixels, @pixels).data.list()
+}
 
 // Draws another sheet on this one, turned clockwise by `rotation` radians.
 pub fn Sheet.stamp(self, other: Sheet, rotation: F64 = 0.0, opacity: F64 = 1.0) {

@@ -1,4 +1,5 @@
-// The studio's own plates, which show what can be done. They're made by the same rules as any other.
+// The studio's own plates, which show what can be done. They're made by the same rules as any
+// other.
 import ./gesture { Gesture, kicked_wheel }
 import ./materials { Nozzle, Slip }
 import ./piece { Piece }
@@ -38,7 +39,13 @@ fn lace() -> Plate {
 // Its petals are left as drawn, to show them crowding as the wheel slows.
 fn dahlia() -> Plate {
   var plate = Plate(:cream)
-  add_line(edit plate, :rust, :fine, Gesture { ..petals(0.42, 0.28, 430), duration_ms: 9_300 }, kicks: 2)
+  add_line(
+    edit plate,
+    :rust,
+    :fine,
+    Gesture { ..petals(0.42, 0.28, 430), duration_ms: 9_300 },
+    kicks: 2,
+  )
   add_line(edit plate, :ochre, :broad, spiral(0.1, 2_100), kicks: 4)
   add_border(edit plate, :sage, :medium, petals(0.83, 0.06, 290))
   add_border(edit plate, :cobalt, :medium, petals(0.83, -0.06, 290))

@@ -1,11 +1,14 @@
 // The fired pieces, which the browser keeps.
 import page
 import storage
+import widgets/dialog
 import ../rules/materials { Glaze }
 import ../rules/piece { Piece }
 import ../rules/samples { make_samples }
 import ./decoration
 import ./studio
+
+pub data Viewing { id: Text, is_from_kiln: Bool }
 
 live records = storage.records<Piece>("shelf")
 live samples = Map.of(make_samples(), sample => (sample.title(), sample))
@@ -14,11 +17,15 @@ live newest_first = @records.all.keys().sorted_by(id => -(@records.all.get(id)?.
 pub live ids = @newest_first + @samples.keys()
 
 pub var glaze = Glaze.clear
+pub var viewing: Viewing? = none
 
 // The next number isn't known until the shelf has loaded.
 pub live can_fire = not decoration.is_bare and not @records.is_loading
 
-pub fn piece(id: Str) -> Piece? { if is_own(id) { @records.all.get(id) } else { @samples.get(id) } }
+pub fn piece(id: Str) -> Piece? {
+  if is_own(id) { @records.all.get(id) } else { @samples.get(id) }
+}
+
 pub fn is_own(id: Str) -> Bool { @records.all.has(id) }
 
 pub fn choose_glaze(chosen: Glaze) { @glaze = chosen }
@@ -31,4 +38,24 @@ pub fn fire() {
   id = page.uuid()
   @records.set(id, Piece { number, glaze: @glaze, plate: decoration.plate })
   decoration.wipe()
+  @viewing = Viewing { id, is_from_kiln: true }
+}
+
+pub fn take_down(id: Str) { @viewing = Viewing { id, is_from_kiln: false } }
+pub fn put_back() { @viewing = none }
+
+pub action ask_to_remove(id: Text) {
+  skip if running
+
+  is_sure = await dialog.confirm(
+    "Remove this plate for good?",
+    accept: "Remove it",
+    decline: "Keep it",
+    is_destructive: true,
+  )
+
+  if is_sure {
+    @records.remove(id)
+    put_back()
+  }
 }

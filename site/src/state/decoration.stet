@@ -1,6 +1,6 @@
 // The plate that's on the wheel, and the offer to even its newest stroke.
-import extra/undo { History }
 import storage
+import extra/undo { History }
 import ../rules/materials { Nozzle, Slip }
 import ../rules/plate { Plate }
 import ../rules/settling { Settling }

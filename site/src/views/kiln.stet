@@ -8,7 +8,13 @@ pub view Kiln() {
   <section class="kiln card" aria-label="Kiln">
     <Swatches legend="Glaze" chosen={collection.glaze.label}>
       for glaze in Glaze.all {
-        <Swatch group="glaze" label={glaze.label} color={glaze.swatch} is_chosen={glaze == collection.glaze} on.choose={collection.choose_glaze(glaze)}/>
+        <Swatch
+          group="glaze"
+          label={glaze.label}
+          color={glaze.swatch}
+          is_chosen={glaze == collection.glaze}
+          on.choose={collection.choose_glaze(glaze)}
+        />
       }
     </Swatches>
     <button disabled={not collection.can_fire} on.click={collection.fire()}>

@@ -13,7 +13,7 @@ pub view Shelf() {
     for place, id in collection.ids key id {
       piece = collection.piece(id) else continue
       <li>
-        <button class="plain">
+        <button class="plain" on.click={collection.take_down(id)}>
           <canvas on.mount={await paint_in_turn(element, piece, place)}></canvas>
           <span>{piece.title()}</span>
         </button>

@@ -1,0 +1,57 @@
+/* It fills the window, so the second half of a double click can't land outside and close it. */
+.viewer {
+  inset: 0;
+  width: 100%;
+  max-width: none;
+  height: 100%;
+  max-height: none;
+  margin: 0;
+  padding: 0;
+  overflow-x: hidden;
+  border: 0;
+  border-radius: 0;
+  background: radial-gradient(circle at 50% 40%, #4a392e, #17120f 75%);
+}
+
+.piece {
+  display: grid;
+  place-content: center;
+  justify-items: center;
+  gap: 0.6rem;
+  min-height: 100%;
+  padding: 1rem;
+  text-align: center;
+}
+
+h2 { margin-top: 0.9rem; font-size: 1.9rem }
+p { margin: 0 0 0.5rem; color: var(--muted-foreground) }
+.row { justify-content: center }
+
+.glow {
+  position: relative;
+  width: min(100vw - 2rem, max(100svh - 13rem, 14rem), 52rem);
+  border-radius: 50%;
+  box-shadow: 1rem 1.5rem 3rem #000b;
+  touch-action: pinch-zoom;
+}
+
+canvas { display: block; width: 100%; aspect-ratio: 1 }
+
+@media (prefers-reduced-motion: no-preference) {
+  .hot .glow { animation: radiate 3s ease-in-out }
+  .hot canvas { animation: melt 3s ease-in-out }
+
+  .hot .glow::after {
+    content: "";
+    position: absolute;
+    inset: 0;
+    border-radius: 50%;
+    background: radial-gradient(closest-side, #ffe9a0, #ff9a26 60%, #f04a08);
+    opacity: 0;
+    animation: heat 3s ease-in-out;
+  }
+}
+
+@keyframes radiate { 35%, 50% { box-shadow: 0 0 9rem 3rem #ff5e14 } }
+@keyframes heat { 35%, 50% { opacity: 0.82 } }
+@keyframes melt { 0%, 30% { filter: saturate(0.4) contrast(0.45) brightness(1.4) } }

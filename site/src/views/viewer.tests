@@ -1,0 +1,72 @@
+import test_tabs { BrowserTab, css, wait }
+import ../potter { fire, hold, open_studio, shelved }
+
+with test_tabs
+
+fn caption(tab: BrowserTab) -> List<Text> { tab.texts(css(".piece h2, .piece p")) }
+
+test "a double click fires one plate, which comes out of the kiln after three seconds" {
+  tab = open_studio()
+  hold(tab, 0.3, 0.0)
+  tab.click("Celadon glaze")
+  tab.double_click("Fire the plate")
+  expect caption(tab)[0] == "In the kiln…"
+  wait(3s)
+  expect caption(tab) == ["Plate 1", "Cobalt plate with 1 freehand line, under celadon glaze."]
+  tab.press("escape")
+  expect shelved(tab) == ["Plate 1"]
+}
+
+test "a reload in the middle of a firing doesn't lose the plate" {
+  tab = open_studio()
+  hold(tab, 0.3, 0.0)
+  tab.click("Fire the plate")
+  wait(500ms)
+  tab.reload()
+  wait(500ms)
+  expect shelved(tab) == ["Plate 1"]
+}
+
+test "the glaze's reflection follows the pointer" {
+  tab = open_studio()
+  hold(tab, 0.0, 0.0)
+  tab.click("Fire the plate")
+  wait(3s)
+  plate = css("#fired")
+  width = tab.bounding_box(plate).width
+  for (near, far) in [(0.09, 0.91), (0.91, 0.09)] {
+    tab.point_at(plate, near * width, 0.5 * width)
+    expect tab.color_at(plate, near * width, 0.54 * width).r > 150
+    expect tab.color_at(plate, far * width, 0.54 * width).r < 80
+  }
+}
+
+test "a plate is removed only after a yes" {
+  set_time_limit(120s)
+  tab = open_studio()
+  for _ in 0..2 {
+    hold(tab, 0.3, 0.0)
+    fire(tab)
+  }
+
+  tab.click("Plate 1")
+  tab.click("Remove")
+  tab.click("Keep it")
+  expect caption(tab)[0] == "Plate 1"
+  tab.click("Remove")
+  tab.click("Remove it")
+  hold(tab, 0.3, 0.0)
+  fire(tab)
+  expect shelved(tab) == ["Plate 3", "Plate 2"]
+}
+
+test "a sample can be saved as a picture, but not removed" {
+  tab = open_studio()
+  tab.click("Lace")
+  expect not tab.is_visible("Remove")
+  tab.click("Save a picture")
+  wait(1s)
+  [picture] = tab.downloads() else panic("there should be one download")
+  expect picture.name == "Lace.png" and picture.body[1..].starts_with("PNG")
+  expect picture.body.size > 100_000
+}

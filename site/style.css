@@ -17,6 +17,8 @@ h2 { font-size: 1.4rem }
 .studio > header p { margin: 0.4rem 0 0 }
 .bench { position: relative }
 .beside { display: grid; align-content: start; gap: 0.75rem }
+.lessons { order: 1 }
+.lessons button { flex: 1 }
 .tools { display: grid; align-content: start; gap: 1.4rem; --gap: 0.3rem }
 
 @media (min-width: 68rem) {
@@ -38,6 +40,7 @@ h2 { font-size: 1.4rem }
   .studio > header { grid-area: title }
   .bench { grid-area: bench }
   .beside { grid-area: coach }
+  .lessons { order: 0 }
   .kiln { grid-area: kiln }
   .tools { grid-area: tools; padding-top: 0.75rem }
 }

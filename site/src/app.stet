@@ -1,6 +1,8 @@
+import icons { Icon }
 import widgets/dialog
 import widgets/tooltips
 import ./state/collection
+import ./state/demonstration
 import ./views/coach { Coach }
 import ./views/kiln { Kiln }
 import ./views/pedals { Pedals }
@@ -21,6 +23,9 @@ view Page() {
         <Pedals/>
       </div>
       <div class="beside">
+        <div class="row lessons">
+          <button on.click={demonstration.begin()}><Icon name={icons.play}/>"Show me"</button>
+        </div>
         <Coach/>
       </div>
       <Tools/>

@@ -33,7 +33,7 @@ pub fn choose_glaze(chosen: Glaze) { @glaze = chosen }
 // The wheel is cleared by a wipe, so that Undo brings the design back to try under another glaze.
 pub fn fire() {
   if not @can_fire { return }
-  studio.release()
+  studio.finish_stroke()
   number = (@records.all.map((_, fired) => fired.number).max() else 0) + 1
   id = page.uuid()
   @records.set(id, Piece { number, glaze: @glaze, plate: decoration.plate })

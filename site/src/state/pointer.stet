@@ -3,36 +3,20 @@ import ../paint/flywheel { flywheel_radius, head_radius }
 import ../rules/polar { Point }
 import ./studio
 
-// The pointer that last squeezed the bulb.
-var holder: Int? = none
-
 // A press on the flywheel is a kick, so a second finger can kick while the first one trails.
 pub fn press(event: PointerEvent) {
   if event.button != 0 { return }
   if not is_over_plate(event) { return studio.kick() }
-  if studio.is_trailing { return }
-  @holder = event.id
-  studio.aim(point_of(event).spot())
-  studio.squeeze()
+  studio.squeeze(:pointer(event.id), point_of(event).spot())
 }
 
 pub fn move(event: PointerEvent) {
-  if is_bystander(event) { return }
-  studio.aim(if studio.is_trailing or is_over_plate(event) { point_of(event).spot() } else { none })
+  is_aiming = studio.is_trailing or is_over_plate(event)
+  studio.aim(:pointer(event.id), if is_aiming { point_of(event).spot() } else { none })
 }
 
-pub fn lift(event: PointerEvent) {
-  if @holder != event.id { return }
-  @holder = none
-  studio.release()
-}
-
-pub fn leave(event: PointerEvent) {
-  lift(event)
-  if not is_bystander(event) { studio.aim(none) }
-}
-
-fn is_bystander(event: PointerEvent) -> Bool { studio.is_trailing and @holder != event.id }
+pub fn lift(event: PointerEvent) { studio.let_go(:pointer(event.id)) }
+pub fn leave(event: PointerEvent) { studio.withdraw(:pointer(event.id)) }
 
 fn is_over_plate(event: PointerEvent) -> Bool { point_of(event).distance() <= head_radius }
 

@@ -4,6 +4,9 @@ import ../rules/polar { Spot }
 import ../rules/stroke { Stroke }
 import ../rules/wheel { StepMs, Wheel, longest_step_ms }
 import ./decoration
+import ./frames { on_each_frame }
+
+pub type Hand = pointer(id: Int) | ghost
 
 pub var wheel = Wheel()
 pub live rpm = @wheel.rpm()
@@ -14,6 +17,7 @@ pub var nozzle = Nozzle.medium
 // Where in the room the nozzle is, if it's over the plate, and what it has trailed in this squeeze.
 pub var tip: Spot? = none
 pub var stroke: Stroke? = none
+pub var holder: Hand? = none
 pub live is_trailing = @stroke is not none
 
 // A new stroke sets aside the offer on the last one.
@@ -25,45 +29,54 @@ pub fn brake() { @wheel.brake() }
 pub fn choose_slip(chosen: Slip) { @slip = chosen }
 pub fn choose_nozzle(chosen: Nozzle) { @nozzle = chosen }
 
-pub fn aim(spot: Spot?) { @tip = spot }
-
-pub fn squeeze() {
-  spot = @tip else return
-  if not @is_trailing { @stroke = Stroke(spot, @wheel) }
+// While one hand is squeezing the bulb, the others are ignored.
+pub fn aim(hand: Hand, spot: Spot?) {
+  if @holder is none or @holder == hand { @tip = spot }
 }
 
-pub fn release() {
+pub fn squeeze(hand: Hand, spot: Spot) {
+  if @is_trailing { return }
+  @holder = hand
+  @tip = spot
+  @stroke = Stroke(spot, @wheel)
+}
+
+pub fn let_go(hand: Hand) {
+  if @holder == hand { finish_stroke() }
+}
+
+pub fn withdraw(hand: Hand) {
+  let_go(hand)
+  aim(hand, none)
+}
+
+pub fn finish_stroke() {
   // The hand may have moved since the last frame.
   extend_stroke(0)
+  @holder = none
   finished = @stroke.take() else return
   decoration.add(finished, @slip, @nozzle)
 }
 
 // A button or a key that's let go in another window is never reported.
-task release_on_leaving {
+task finish_on_leaving {
   loop {
     await Window.wait_for(["blur", "visibilitychange"])
-    release()
+    finish_stroke()
   }
 }
 
 task run_frames {
   run while @rpm > 0 or @is_trailing or decoration.is_settling
 
-  // Whole milliseconds are taken from each time and not each gap, so that no time is lost.
-  var last_frame = (await Window.next_frame()).round()
-  loop {
-    now = (await Window.next_frame()).round()
-    advance((now - last_frame).to_int_clamped(0, longest_step_ms))
-    last_frame = now
-  }
+  await on_each_frame(ms => advance(ms))
 }
 
 fn advance(ms: StepMs) {
   @wheel.coast(ms)
   decoration.settle(ms)
   extend_stroke(ms)
-  if @stroke is some(stroke) and stroke.is_spent() { release() }
+  if @stroke is some(stroke) and stroke.is_spent() { finish_stroke() }
 }
 
 fn extend_stroke(ms: StepMs) {

@@ -1,0 +1,26 @@
+import test_tabs { wait }
+import ../potter { advice, hold, open_studio, speed, wheel }
+
+with test_tabs
+
+test "each demonstration ends with an offer, whatever the wheel was doing" {
+  tab = open_studio()
+  for kicks in [0, 0, 4, 0] {
+    for _ in 0..kicks { tab.click("Kick") }
+    tab.click("Show me")
+    wait(5s)
+    expect advice(tab)[0] == "Close the border?"
+  }
+}
+
+test "a press on the plate doesn't spoil a demonstration" {
+  tab = open_studio()
+  tab.click("Show me")
+  expect speed(tab) == "15 rpm"
+  wait(1s)
+  hold(tab, -0.2, 0.0, time: 1s)
+  tab.click("Show me")
+  wait(3s)
+  expect tab.name_of(wheel()) == "Cobalt plate with 1 freehand line"
+  expect advice(tab)[0] == "Close the border?"
+}

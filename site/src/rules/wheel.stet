@@ -4,7 +4,7 @@ import ./polar { turn }
 // Speeds are in angle per second, so the top speed is 60 turns a minute and a kick adds 15.
 pub const top_speed = turn
 const kick_gain = turn / 4
-const brake_loss = turn / 12
+const brake_loss = Int(turn).ceil_div(12)
 
 // Friction takes a share of the speed, and the bearing adds a steady drag that brings it to rest.
 const coasting_ms = 30_000

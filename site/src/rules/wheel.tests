@@ -14,7 +14,7 @@ test "each kick adds 15 turns a minute, up to 60" {
 }
 
 test "three touches of the brake undo a kick" {
-  var wheel = kicked_and_left(10, 10)
+  var wheel = kicked_and_left(0, 10)
   for expected in [10, 5, 0, 0] {
     wheel.brake()
     expect wheel.rpm() == expected

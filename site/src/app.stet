@@ -1,10 +1,11 @@
-import icons { Icon }
+// The page. rules/ has what is always true, state/ what changes, and paint/ and views/ what shows.
 import widgets/dialog
 import widgets/tooltips
 import ./state/collection
-import ./state/demonstration
+import ./state/keyboard
 import ./views/coach { Coach }
 import ./views/kiln { Kiln }
+import ./views/lessons { Lessons }
 import ./views/pedals { Pedals }
 import ./views/shelf { Shelf }
 import ./views/stage { Stage }
@@ -12,7 +13,7 @@ import ./views/tools { Tools }
 import ./views/viewer { Viewer }
 
 view Page() {
-  <main class="dark">
+  <main class="dark" on.keydown={keyboard.run_shortcut(event)}>
     <div class="studio">
       <header>
         <h1>"Slip on the Kick Wheel"</h1>
@@ -23,9 +24,7 @@ view Page() {
         <Pedals/>
       </div>
       <div class="beside">
-        <div class="row lessons">
-          <button on.click={demonstration.begin()}><Icon name={icons.play}/>"Show me"</button>
-        </div>
+        <Lessons/>
         <Coach/>
       </div>
       <Tools/>

@@ -6,7 +6,7 @@ import ../rules/wheel { StepMs, Wheel, longest_step_ms }
 import ./decoration
 import ./frames { on_each_frame }
 
-pub type Hand = pointer(id: Int) | ghost
+pub type Hand = pointer(id: Int) | keys | ghost
 
 pub var wheel = Wheel()
 pub live rpm = @wheel.rpm()

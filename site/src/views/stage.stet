@@ -1,8 +1,9 @@
-// The canvas that shows the wheel, and takes the pointer.
+// The canvas that shows the wheel, and takes the pointer and the keys.
 import browser
 import ../paint/scene { Scene }
 import ../paint/trailer { paint_trailer }
 import ../state/decoration
+import ../state/keyboard
 import ../state/pointer
 import ../state/studio
 
@@ -33,7 +34,8 @@ pub view Stage() {
 
   <canvas
     id="wheel"
-    role="img"
+    role="application"
+    tabindex="0"
     aria-label={decoration.plate.describe()}
     class.aiming={studio.tip is not none}
     on.pointerdown={pointer.press(event)}
@@ -41,6 +43,9 @@ pub view Stage() {
     on.pointerup={pointer.lift(event)}
     on.pointercancel={pointer.leave(event)}
     on.pointerleave={pointer.leave(event)}
+    on.keydown={keyboard.press(event)}
+    on.keyup={keyboard.lift(event)}
+    on.blur={keyboard.leave()}
     on.contextmenu={if studio.is_trailing { event.prevent_default() }}
     on.mount={ResizeObserver(_ => fit(element)).observe(element)}
   ></canvas>

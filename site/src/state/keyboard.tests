@@ -1,0 +1,58 @@
+import test_tabs { wait }
+import ../potter { open_studio, speed, wheel }
+
+with test_tabs
+
+test "a border can be made with the keyboard alone" {
+  set_time_limit(120s)
+  tab = open_studio()
+  tab.set_frame_rate(30)
+  tab.press("k")
+  tab.focus(wheel())
+  tab.key_down("space")
+  for swing in 0..12 {
+    arrow = if swing % 2 == 0 { "left" } else { "right" }
+    tab.key_down(arrow)
+    wait(300ms)
+    tab.key_up(arrow)
+  }
+
+  // Four waves are timed, from 0.45 s to 2.85 s, which is 0.56 of a turn and so 7.1 waves a turn.
+  tab.key_up("space")
+  for (key, expected) in [
+    ("e", "a border of 7 waves"),
+    ("e", "a border of 7 waves"),
+    ("ctrl+z", "1 freehand line"),
+    ("ctrl+shift+z", "a border of 7 waves"),
+  ] {
+    tab.press(key)
+    expect tab.name_of(wheel()) == "Cobalt plate with {expected}"
+  }
+}
+
+test "holding K is one kick, and B brakes" {
+  tab = open_studio()
+  tab.key_down("k")
+  tab.key_repeat("k")
+  tab.key_up("k")
+  expect speed(tab) == "15 rpm"
+  tab.press("b")
+  expect speed(tab) == "10 rpm"
+}
+
+test "moving the focus lets go of the bulb" {
+  tab = open_studio()
+  tab.focus(wheel())
+  tab.key_down("space")
+  tab.press("tab")
+  expect tab.name_of(wheel()) == "Cobalt plate with 1 freehand line"
+}
+
+test "the help lists the shortcuts, which do nothing while it's open" {
+  tab = open_studio()
+  tab.click("Help")
+  expect tab.is_visible("Even the border")
+  tab.press("k")
+  tab.click("Close")
+  expect speed(tab) == "0 rpm"
+}

@@ -8,8 +8,9 @@ const melt = 0.005
 // How far apart the lines of sight to the plate's center and to its edge are, as a slope.
 const perspective = 0.18
 
-// The window is this far from straight overhead, as a slope.
+// How far the window is from straight overhead, and how wide each pane is, as slopes.
 const window_tilt = 0.47
+const pane_width = 0.115
 
 // `colors` has red, green, blue and alpha for each pixel of a square, and the others one number.
 pub type Surface {
@@ -39,40 +40,51 @@ pub fn Surface.new(size: Int, take colors: List<u8>, relief: [u8]) -> Surface {
 
 // The pixels, with the window `light` radians clockwise from three o'clock.
 pub fn Surface.lit(self, light: F64) -> List<u8> {
-  (cos, sin) = (light.cos(), light.sin())
   var pixels = @colors
-  for i in 0..@size * @size {
+  for row in 1..@size { @light_row(edit pixels, row, light.cos(), light.sin()) }
+  pixels
+}
+
+fn Surface.light_row(self, edit pixels: [u8], row: Int, cos: F64, sin: F64) {
+  y = position(row, @size)
+  for column in 0..@size {
+    i = row * @size + column
     if pixels[4 * i + 3] == 0 { continue }
     (slope_x, slope_y) = (@slopes_x[i], @slopes_y[i])
     facing = -(slope_x * cos + slope_y * sin)
     shade = 0.5 + 0.48 * (1.0 + 0.7 * facing) / (1.0 + slope_x * slope_x + slope_y * slope_y).sqrt()
 
-    // This is where the line of sight goes after it bounces off the glaze.
-    bounce_x = perspective * position(i % @size, @size) - 2.0 * slope_x
-    bounce_y = perspective * position(i / @size, @size) - 2.0 * slope_y
-    shine = room(bounce_x * cos + bounce_y * sin, bounce_y * cos - bounce_x * sin)
+    // This is where the line of sight goes after it bounces off the glaze. Where the glaze bends
+    // sharply, one pixel reflects a wider part of the room.
+    bounce_x = perspective * position(column, @size) - 2.0 * slope_x
+    bounce_y = perspective * y - 2.0 * slope_y
+    bend = (slope_x - @slopes_x[i - 1]).abs() + (slope_y - @slopes_y[i - @size]).abs()
+    (along, across) = (bounce_x * cos + bounce_y * sin, bounce_y * cos - bounce_x * sin)
+    shine = room(along, across, 0.01 + 1.5 * bend)
     for at in 4 * i..4 * i + 3 {
       body = F64(pixels[at]) * shade
       pixels[at] = u8((body + (255.0 - body) * shine).to_int_clamped(0, 255))
     }
   }
-
-  pixels
 }
 
-// How bright the room is in one direction, from 0 to 1. It has a window of four panes with a glow
-// around it, and a dim lamp on the other side.
-fn room(along: F64, across: F64) -> F64 {
-  off = along - window_tilt
-  lamp = along + 0.7
-  0.6 * pane(off.abs(), 0.11) * pane(across.abs(), 0.13)
-    + 0.3 / (1.0 + 9.0 * off * off + 28.0 * across * across)
+// How bright the room is within `spread` of one direction, from 0 to 1. It has a window of four
+// panes with a glow around it, and a dim lamp on the other side.
+fn room(along: F64, across: F64, spread: F64) -> F64 {
+  (off, lamp) = (along - window_tilt, along + 0.7)
+  glow = 0.3 / (1.0 + 9.0 * off * off + 28.0 * across * across)
     + 0.16 / (1.0 + 30.0 * lamp * lamp + 20.0 * across * across)
+  if max(off.abs(), across.abs()) > pane_width + spread { return glow }
+  glow + 0.65 * glass(off, spread) * glass(across, spread)
 }
 
-// It's 1 between the window's middle bar and its frame, and fades out at each.
-fn pane(from_bar: F64, frame: F64) -> F64 {
-  min(from_bar * 70.0, (frame - from_bar) * 45.0).clamp(0.0, 1.0)
+// The share of a stretch that's inside the window's frame, and not behind its middle bar.
+fn glass(middle: F64, spread: F64) -> F64 {
+  (overlap(middle, spread, pane_width) - overlap(middle, spread, 0.007)) / (2.0 * spread)
+}
+
+fn overlap(middle: F64, spread: F64, limit: F64) -> F64 {
+  max(min(middle + spread, limit) - max(middle - spread, -limit), 0.0)
 }
 
 // How steeply the bare plate rises at this distance from its center.

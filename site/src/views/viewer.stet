@@ -9,7 +9,7 @@ import ../paint/trail { daylight }
 import ../rules/piece { Piece }
 import ../state/collection { Viewing }
 
-const pixels = 900
+const pixels = 800
 
 pub view Viewer(viewing: Viewing, piece: Piece) {
   var is_hot = viewing.is_from_kiln

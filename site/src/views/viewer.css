@@ -35,23 +35,21 @@ p { margin: 0 0 0.5rem; color: var(--muted-foreground) }
   touch-action: pinch-zoom;
 }
 
-canvas { display: block; width: 100%; aspect-ratio: 1 }
-
-@media (prefers-reduced-motion: no-preference) {
-  .hot .glow { animation: radiate 3s ease-in-out }
-  .hot canvas { animation: melt 3s ease-in-out }
-
-  .hot .glow::after {
-    content: "";
-    position: absolute;
-    inset: 0;
-    border-radius: 50%;
-    background: radial-gradient(closest-side, #ffe9a0, #ff9a26 60%, #f04a08);
-    opacity: 0;
-    animation: heat 3s ease-in-out;
-  }
+/* --heat goes from 0 to 1 and back in the kiln, and the gloss appears as --chalk falls to 0. */
+.glow::after {
+  content: "";
+  position: absolute;
+  inset: 0;
+  border-radius: 50%;
+  background: radial-gradient(closest-side, #ffd970d0, #ff8a1ed0 60%, #f04408d8);
+  box-shadow: 0 0 9rem 3rem #e8480c;
+  opacity: var(--heat);
+  pointer-events: none;
 }
 
-@keyframes radiate { 35%, 50% { box-shadow: 0 0 9rem 3rem #ff5e14 } }
-@keyframes heat { 35%, 50% { opacity: 0.82 } }
-@keyframes melt { 0%, 30% { filter: saturate(0.4) contrast(0.45) brightness(1.4) } }
+canvas {
+  display: block;
+  width: 100%;
+  aspect-ratio: 1;
+  filter: contrast(calc(1 - 0.5 * var(--chalk))) brightness(calc(1 + 0.3 * var(--chalk)));
+}

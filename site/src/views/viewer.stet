@@ -8,20 +8,24 @@ import ../paint/sheet { Sheet }
 import ../paint/trail { daylight }
 import ../rules/piece { Piece }
 import ../state/collection { Viewing }
+import ../state/frames { on_each_frame }
 
 const pixels = 800
+const firing_ms = 2_800
 
 pub view Viewer(viewing: Viewing, piece: Piece) {
-  var is_hot = viewing.is_from_kiln
+  var ms_left = if viewing.is_from_kiln { firing_ms } else { 0 }
+  live is_hot = @ms_left > 0
+  live chalk = F64(@ms_left) / F64(firing_ms)
 
-  task cool {
-    // This is as long as the kiln's animation in viewer.css.
-    await sleep(3s)
-    @is_hot = false
+  task fire {
+    run while @is_hot
+
+    await on_each_frame(ms => @ms_left = max(@ms_left - ms, 0))
   }
 
   <dialog.Dialog class="viewer" aria-label={piece.title()} on.close={collection.put_back()}>
-    <div class="piece" class.hot={@is_hot}>
+    <div class="piece" style.--chalk="{@chalk}" style.--heat="{(pi * @chalk).sin().powi(2)}">
       <GlossyPlate piece={piece}/>
       <h2>
         if @is_hot { "In the kiln…" } else { {piece.title()} }

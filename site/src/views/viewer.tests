@@ -5,7 +5,7 @@ with test_tabs
 
 fn caption(tab: BrowserTab) -> List<Text> { tab.texts(css(".piece h2, .piece p")) }
 
-test "a double click fires one plate, which comes out of the kiln after three seconds" {
+test "a double click fires one plate, which comes out of the kiln within three seconds" {
   tab = open_studio()
   hold(tab, 0.3, 0.0)
   tab.click("Celadon glaze")

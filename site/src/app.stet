@@ -17,7 +17,9 @@ view Page() {
     <div class="studio">
       <header>
         <h1>"Slip on the Kick Wheel"</h1>
-        <p class="muted">"Trail liquid clay onto a coasting plate."</p>
+        <p class="muted">
+          "Trail liquid clay onto a coasting plate, and turn your wiggles into seamless borders."
+        </p>
       </header>
       <div class="bench">
         <Stage/>

@@ -45,3 +45,17 @@ test "slip still goes on when the browser has no room to save it" {
   hold(tab, -0.3, 0.0)
   expect tab.name_of(wheel()) == "Cobalt plate with 2 freehand lines"
 }
+
+test "the wheel and the offer are in view together on a small screen" {
+  set_time_limit(120s)
+  tab = open_studio()
+  tab.click("Show me")
+  wait(5s)
+  for (width, height) in [(360, 700), (844, 390), (1024, 700), (1100, 620)] {
+    tab.resize(width, height)
+    expect not tab.overflows_horizontally(css("html, .coach"))
+    for box in tab.bounding_boxes(css("#wheel, .kick, .choices")) {
+      expect box.y >= 0.0 and box.y + box.height <= F64(height)
+    }
+  }
+}

@@ -1,4 +1,4 @@
-.pedals { display: flex; align-items: end; justify-content: space-between; margin-top: -1rem }
+.pedals { display: flex; align-items: end; justify-content: space-between; margin-top: -0.4rem }
 button { border-radius: 2rem; touch-action: manipulation }
 .kick { height: 3.25rem; padding-inline: 1.4rem; font-size: 1.1rem }
 .speed { display: flex; align-items: center; gap: 0.2rem 0.75rem }

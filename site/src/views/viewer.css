@@ -26,6 +26,7 @@
 h2 { margin-top: 0.9rem; font-size: 1.9rem }
 p { margin: 0 0 0.5rem; color: var(--muted-foreground) }
 .row { justify-content: center }
+h2, p, .row { position: relative }
 
 .glow {
   position: relative;
@@ -41,7 +42,7 @@ p { margin: 0 0 0.5rem; color: var(--muted-foreground) }
   position: absolute;
   inset: 0;
   border-radius: 50%;
-  background: radial-gradient(closest-side, #ffd970d0, #ff8a1ed0 60%, #f04408d8);
+  background: radial-gradient(closest-side, #ffe27ae8, #ff9a1edc 60%, #ff5a08d8);
   box-shadow: 0 0 9rem 3rem #e8480c;
   opacity: var(--heat);
   pointer-events: none;

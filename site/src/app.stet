@@ -1,8 +1,13 @@
 // The page. rules/ has what is always true, state/ what changes, and paint/ and views/ what shows.
 import widgets/dialog
 import widgets/tooltips
+import ./rules/samples
+import ./rules/wheel { Wheel }
 import ./state/collection
+import ./state/demonstration
 import ./state/keyboard
+import ./state/pointer
+import ./state/studio
 import ./views/coach { Coach }
 import ./views/kiln { Kiln }
 import ./views/lessons { Lessons }
@@ -11,6 +16,16 @@ import ./views/shelf { Shelf }
 import ./views/stage { Stage }
 import ./views/tools { Tools }
 import ./views/viewer { Viewer }
+
+// No timer or frame can kick the wheel. The samples are made on wheels of their own.
+claim never uses Wheel.kick except [studio.kick, samples.make_samples]
+
+claim never uses studio.kick except [
+  Pedals,
+  pointer.press,
+  keyboard.run_shortcut,
+  demonstration.begin,
+]
 
 view Page() {
   <main class="dark" on.keydown={keyboard.run_shortcut(event)}>

@@ -59,3 +59,10 @@ test "the wheel and the offer are in view together on a small screen" {
     }
   }
 }
+
+test "random use breaks nothing" {
+  set_time_limit(180s)
+  tab = open_studio()
+  tab.click("Show me")
+  tab.run_random_steps(40)
+}

@@ -71,12 +71,13 @@ test "a short wiggle at the start of a long ring gets no border" {
   expect offer_for(stroke) fails Miss.unsteady
 }
 
-// Twenty swings, each of which takes from 80 to 700 ms and reaches a random distance.
-fn scribble(seed: Int) -> Stroke {
+// Twenty swings, whose times and sizes vary at random by up to this percentage.
+fn scribble(seed: Int, percent: Int) -> Stroke {
   var rng = random.new(seed), samples = List<Sample>(), from = 5_000
   for swing in 0..20 {
-    to = 5_000 + rng.between(100, 2_000) * if swing % 2 == 0 { 1 } else { -1 }
-    frames = rng.between(5, 44)
+    to = 5_000
+      + 10 * rng.between(100 - percent, 100 + percent) * if swing % 2 == 0 { 1 } else { -1 }
+    frames = rng.between(100 - percent, 100 + percent) / 4
     for frame in 0..frames {
       eased = (1.0 - (pi * F64(frame) / F64(frames)).cos()) / 2.0
       radius = from + (F64(to - from) * eased).to_int_clamped()
@@ -89,12 +90,20 @@ fn scribble(seed: Int) -> Stroke {
   Stroke { samples }
 }
 
-test "hardly any scribble is even enough by chance to pass for a rhythm" {
+fn offers_in_200(percent: Int) -> Int {
   var offers = 0
   for seed in 0..200 {
-    _ = offer_for(scribble(seed)) catch _ { continue }
+    _ = offer_for(scribble(seed, percent)) catch _ { continue }
     offers += 1
   }
 
-  expect offers <= 10
+  offers
+}
+
+test "hardly any scribble is even enough by chance to pass for a rhythm" {
+  expect offers_in_200(80) <= 10
+}
+
+test "a hand whose swings vary by a quarter always gets an offer" {
+  expect offers_in_200(25) == 200
 }

@@ -42,6 +42,9 @@ pub fn Plate.even_last(edit self) {
   claim @marks.size == old @marks.size
   claim every i in 0..@marks.size - 1 { @marks[i] == (old @marks)[i] }
   claim every i, before in old @marks { @marks[i] == before or corrects(@marks[i], before) }
+  claim if (old self).offer() is some(offered) {
+    @marks[@marks.size - 1].line == :evened(offered.border)
+  }
 
   offer = @offer() else return
   @marks[@marks.size - 1].line = :evened(offer.border)

@@ -19,7 +19,9 @@ view Help(on.close) {
   <dialog.Dialog aria-label="How to trail slip" on.close={on.close()}>
     <div class="stack">
       <h2>"How to trail slip"</h2>
-      <p>"Slip is colored liquid clay. Kick the wheel, and then press on the plate to squeeze some out."</p>
+      <p>
+        "Slip is colored liquid clay. Kick the wheel, and then press on the plate to squeeze some out."
+      </p>
       <ul>
         <li><b>"Hold still"</b>" for a ring."</li>
         <li><b>"Drift"</b>" toward the rim for a spiral, best after several kicks."</li>

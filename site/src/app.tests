@@ -1,5 +1,8 @@
+import json
 import test_tabs { css, open_tab, wait }
 import ./potter { hold, is_cream, open_studio, wheel }
+import ./rules/gesture { Gesture, kicked_wheel }
+import ./rules/plate { Plate }
 
 with test_tabs
 
@@ -36,6 +39,15 @@ test "two tabs add to the same plate, and neither can undo the other's work" {
   wait(100ms)
   expect first.name_of(wheel()) == "Cobalt plate with 2 freehand lines"
   expect first.is_disabled("Undo")
+}
+
+test "a line that another tab has replaced is painted afresh" {
+  tab = open_studio()
+  hold(tab, 0.3, 0.0)
+  var other = Plate(:cobalt)
+  other.add(Gesture { duration_ms: 5_000, radius: 0.7 }.trail(kicked_wheel(1)), :cream, :broad)
+  tab.store(:local, "plate", json.encode(other))
+  expect is_cream(tab, 0.7, 0.0) and not is_cream(tab, 0.3, 0.0)
 }
 
 test "slip still goes on when the browser has no room to save it" {

@@ -94,10 +94,14 @@ fn looks_cream(found: TestColor) -> Bool {
 
 // Which of `count` places round a circle have cream slip, clockwise from three o'clock.
 pub fn cream_round(tab: BrowserTab, radius: F64, count: Size) -> List<Bool> {
+  colors_round(tab, radius, count).map(looks_cream)
+}
+
+pub fn colors_round(tab: BrowserTab, radius: F64, count: Size) -> List<TestColor> {
   (middle, _) = pixel(tab, 0.0, 0.0)
   reach = middle * radius / 1.3
   List.filled_by(count, i => {
     angle = tau * F64(i) / F64(count)
-    looks_cream(tab.color_at(wheel(), middle + reach * angle.cos(), middle + reach * angle.sin()))
+    tab.color_at(wheel(), middle + reach * angle.cos(), middle + reach * angle.sin())
   })
 }

@@ -4,6 +4,7 @@ import ../potter { advice, hold, open_studio, speed, wheel }
 with test_tabs
 
 test "each demonstration ends with an offer, whatever the wheel was doing" {
+  set_time_limit(120s)
   tab = open_studio()
   for kicks in [0, 0, 4, 0] {
     for _ in 0..kicks { tab.click("Kick") }

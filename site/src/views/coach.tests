@@ -1,6 +1,7 @@
-import test_tabs { BrowserTab, css, wait }
+import test_tabs { BrowserTab, TestColor, css, wait }
 import ../potter {
-  advice, cream_round, hold, make_petals, open_studio, start_wiggle, stop_wheel, wheel, wiggle,
+  advice, colors_round, cream_round, hold, make_petals, open_studio, start_wiggle, stop_wheel,
+  wheel, wiggle,
 }
 
 with test_tabs
@@ -95,3 +96,20 @@ test "the advice leads from the kick to a rhythm, which five wiggles are enough 
   start_wiggle(tab, [200; 10])
   expect advice(tab)[0] == "That's a rhythm"
 }
+
+test "orange dots show where the border would go, until the slip slides there" {
+  set_time_limit(120s)
+  tab = open_studio()
+
+  // With fewer frames, the ghost's quick waves would fall short of their crests.
+  tab.set_frame_rate(30)
+  tab.click("Show me")
+  wait(5s)
+  expect colors_round(tab, 0.85, 120).any(is_orange)
+  tab.press("e")
+  wait(400ms)
+  expect not colors_round(tab, 0.85, 120).any(is_orange)
+  expect runs(cream_round(tab, 0.85, 120)) >= 10
+}
+
+fn is_orange(color: TestColor) -> Bool { color.r > color.b + 70 }

@@ -28,6 +28,12 @@ pub fn trail(
 
 fn point(place: (F64, F64)) -> Point { Point { x: place.0, y: place.1 } }
 
+// How far a wheel has turned, this long after it was kicked from rest.
+pub fn turns_by_calculus(kicks: Int, ms: Int) -> F64 {
+  seconds = F64(ms) / 1000.0
+  (0.25 * F64(kicks) + 0.06) * 30.0 * (1.0 - (-seconds / 30.0).exp()) - 0.06 * seconds
+}
+
 // The offer that the page makes for this stroke, or else what it says.
 pub fn verdict(stroke: Stroke) -> Text {
   var plate = Plate(:cobalt)

@@ -66,9 +66,9 @@ test "a ring, a spiral and a wiggle on a still wheel get no border" {
 }
 
 test "a short wiggle at the start of a long ring gets no border" {
-  var stroke = Gesture { ..petals, duration_ms: 2_000 }.trail(kicked_wheel(1))
-  stroke.samples.push(Sample { time: 9_000, angle: 2 * turn, radius: 7_000 })
-  expect offer_for(stroke) fails Miss.unsteady
+  var samples = Gesture { ..petals, duration_ms: 2_000 }.trail(kicked_wheel(1)).samples
+  samples.push(Sample { time: 9_000, angle: 2 * turn, radius: 7_000 })
+  expect offer_for(Stroke { samples }) fails Miss.unsteady
 }
 
 // Twenty swings, whose times and sizes vary at random by up to this percentage.

@@ -1,3 +1,4 @@
+import json
 import ./gesture { Gesture, kicked_wheel }
 
 const ring = Gesture { duration_ms: 4_400, radius: 0.7 }
@@ -37,4 +38,12 @@ test "a plate is described by what's on it" {
   }
 
   expect plate.describe() == "Rust plate with 2 freehand lines and borders of 11, 22 and 11 waves"
+}
+
+test "a plate that was saved without the wheel's angles opens, and looks the same" {
+  samples = `[{"time":0,"angle":5,"radius":3000},{"time":16,"angle":4005,"radius":3100}]`
+  mark = `{"slip":"cream","nozzle":"fine","line":{"drawn":{"samples":` + samples + `}}}`
+  plate = json.decode<Plate>(`{"ground":"iron","marks":[` + mark + `]}`)
+  expect plate.marks[0].line.spots()
+    == [Spot { angle: 5, radius: 3_000 }, Spot { angle: 4_005, radius: 3_100 }]
 }

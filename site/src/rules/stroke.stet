@@ -11,11 +11,17 @@ pub data Sample is Json { time: Int, angle: Int, radius: Radius }
 
 pub fn Sample.spot(self) -> Spot { Spot { angle: @angle, radius: @radius } }
 
-pub data Stroke is Json { samples: List<Sample> } where samples.size > 0
+// `wheel_angles` has the wheel's angle at each sample, counting whole turns too. It's empty in a
+// stroke that an earlier version of the page saved.
+pub data Stroke is Json { samples: List<Sample>, wheel_angles: List<Int> = [] }
+  where samples.size > 0 and (wheel_angles.size == 0 or wheel_angles.size == samples.size)
 
 // `nozzle` is a spot in the room, which the plate turns beneath.
 pub fn Stroke.new(nozzle: Spot, wheel: Wheel) -> Stroke {
-  Stroke { samples: [Sample { time: 0, angle: nozzle.angle + wheel.angle, radius: nozzle.radius }] }
+  Stroke {
+    samples: [Sample { time: 0, angle: nozzle.angle + wheel.angle, radius: nozzle.radius }],
+    wheel_angles: [wheel.angle],
+  }
 }
 
 pub fn Stroke.first(self) -> Sample { @samples[0] }
@@ -28,10 +34,23 @@ pub fn Stroke.sweep(self) -> Int { @last().angle - @first().angle }
 
 pub fn Stroke.is_spent(self) -> Bool { @duration() >= longest_ms }
 
+pub fn Stroke.knows_wheel(self) -> Bool { not @wheel_angles.is_empty() }
+
 pub fn Stroke.extend(edit self, ms: StepMs, nozzle: Spot, wheel: Wheel) {
+  require @knows_wheel()
+
   last = @last()
   angle = unwind(nozzle.angle + wheel.angle, last.angle)
   @samples.push(Sample { time: last.time + ms, angle, radius: nozzle.radius })
+  @wheel_angles.push(unwind(wheel.angle, @wheel_angles[@wheel_angles.size - 1]))
+}
+
+// The hand's own path, which is what it would have trailed on a still wheel.
+pub fn Stroke.in_room(self) -> Stroke? {
+  if not @knows_wheel() { return none }
+  var samples = copy @samples
+  for i, angle in @wheel_angles { samples[i].angle -= angle }
+  Stroke { samples, wheel_angles: List.filled(samples.size, 0) }
 }
 
 // Where the slip was landing at a time that may fall between two samples.

@@ -36,3 +36,10 @@ test "a stroke is read between its samples, and stops at its ends" {
   expect stroke.at(-1) == Spot { angle: 100, radius: 900 }
   expect stroke.at(each(20, 99)) == Spot { angle: 600, radius: 50 }
 }
+
+test "the hand's own path doesn't depend on the wheel" {
+  hand = Gesture { duration_ms: 4_000, radius: 0.5, depth: 0.1, sway: 0.2 }
+  frame_ms: StepMs = each(16, 250)
+  still = hand.trail(kicked_wheel(0), frame_ms: frame_ms)
+  expect hand.trail(kicked_wheel(4), frame_ms: frame_ms).in_room() == still
+}

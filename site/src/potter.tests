@@ -50,6 +50,18 @@ pub fn wiggle(tab: BrowserTab, swings_ms: [Int]) {
   put_down_trailer(tab)
 }
 
+// `hand` gives the nozzle's place at each phase, which grows by 2π with every beat.
+pub fn follow(tab: BrowserTab, beat_ms: Int, duration_ms: Int, hand: fn(F64) -> (F64, F64)) {
+  for ms in 0..=duration_ms by 50 {
+    (x, y) = hand(tau * F64(ms) / F64(beat_ms))
+    point(tab, x, y)
+    if ms == 0 { tab.pointer_down() } else { wait(50ms) }
+  }
+
+  tab.pointer_up()
+  put_down_trailer(tab)
+}
+
 // Four waves are timed, from 0.3 s to 1.9 s after the kick. By calculus the wheel makes 0.382 of a
 // turn in that time, which is 10.47 waves a turn.
 pub fn make_petals(tab: BrowserTab) {

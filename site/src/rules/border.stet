@@ -1,5 +1,6 @@
 // A closed border, which is one wave repeated a whole number of times round the plate.
 import json { Json }
+import ./daisy { Daisy, find_daisy }
 import ./polar { Spot, reach, turn }
 import ./rhythm { Miss, Pace, WaveCount, is_steady, measure }
 import ./stroke { Stroke }
@@ -60,17 +61,41 @@ pub fn offer_for(stroke: Stroke) -> Offer {
   claim if succeeds { is_nearest(result.border.waves, stroke) }
   claim if succeeds { result.border.waves == result.pace.nearest() }
 
+  // A daisy's petals meet at the very center.
+  claim if succeeds and find_daisy(stroke) is not none { result.border.spot(0).radius == 0 }
+
+  daisy = find_daisy(stroke)
+  if daisy is not none and not stroke.knows_wheel() { fail Miss.wheel_unknown }
+
   waves = find_waves(stroke)
   pace = measure(waves)
 
   // A short wiggle in a long line isn't the rhythm of that line.
   if 2 * waves.sum(wave => wave.duration()) < stroke.duration() { fail Miss.unsteady }
 
-  motif = List.filled_by(steps_per_wave, step => average_spot(stroke, waves, step))
+  motif = if daisy is some(found) { average_petal(found) } else { average_wave(stroke, waves) }
   Offer { border: Border { waves: pace.nearest(), start: waves[0].start.angle, motif }, pace }
 }
 
+fn average_petal(daisy: Daisy) -> List<Spot> {
+  shape = average_wave(daisy.folded, daisy.petals)
+
+  // Averaging blunts the tip, since the hand's petals don't all peak at the same step.
+  length = daisy.petals.sum(petal => petal.height) / daisy.petals.size
+  shortfall = length - (shape.map(spot => spot.radius).max() else panic("a wave has steps"))
+
+  // Both ends are at the center, since the painted line would cut the corner at a single spot.
+  List.filled_by(steps_per_wave, step => {
+    radius = if 0 < step < steps_per_wave - 1 { shape[step].radius + shortfall } else { 0 }
+    Spot { ..shape[step], radius: max(radius, 0) }
+  })
+}
+
 // Averaging the hand's own waves keeps their character, be they round, pointed or looped.
+fn average_wave(stroke: Stroke, waves: [Wave]) -> List<Spot> {
+  List.filled_by(steps_per_wave, step => average_spot(stroke, waves, step))
+}
+
 fn average_spot(stroke: Stroke, waves: [Wave], step: Int) -> Spot {
   var angles = 0, radii = 0
   for wave in waves {

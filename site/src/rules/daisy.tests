@@ -1,9 +1,12 @@
 import math { pi, tau }
 import random
 import ./border { offer_for }
+import ./gesture { kicked_wheel }
 import ./hands { told_to_kick, trail, turns_by_calculus, verdict }
-import ./polar { Spot, turn }
-import ./stroke { Stroke }
+import ./polar { Spot }
+import ./rhythm { Miss }
+import ./waves { find_waves }
+import ./wheel { StepMs }
 
 fn swing(kicks: Int, beat_ms: Int, duration_ms: Int) -> Stroke {
   trail(kicks, beat_ms, duration_ms, p => (0.4 * p.sin(), 0.01 * p.cos()))
@@ -19,8 +22,83 @@ test "a daisy's count follows the beat and the wheel" {
   expect verdict(swing(2, 740, 4_440)) == "Even to 6"
 }
 
+test "the border has that many petals, which reach as far as the hand did" {
+  (beat_ms, count) = each((740, 12), (800, 11))
+  tips = tips_of(offer_for(swing(1, beat_ms, 6 * beat_ms)).border.outline())
+  expect tips.size == count and tips.all(tip => (tip.radius - 4_000).abs() < 10)
+}
+
 test "a daisy swing on a still wheel is told to kick" {
   expect verdict(swing(0, 740, 4_440)) == told_to_kick
+}
+
+test "a hand that turns its swing doesn't stand in for the wheel" {
+  stroke =
+    trail(0, 740, 4_440, p => (0.4 * p.sin() * (p / 6.0).cos(), 0.4 * p.sin() * (p / 6.0).sin()))
+  expect verdict(stroke) == told_to_kick
+}
+
+test "all twelve petals are counted, in 1.013 turns, even with few frames" {
+  pace = offer_for(trail(1, 740, 4_440, p => (0.4 * p.sin(), 0.0), frame_ms: each(4, 16, 100))).pace
+  expect pace.waves == 12 and (pace.sweep - 1_013_000).abs() < 4_000
+}
+
+test "a petal that's cut short isn't counted" {
+  pace = offer_for(trail(1, 740, 4_440, p => (0.4 * (p + 1.0).sin(), 0.0))).pace
+  expect pace.waves == 11 and pace.nearest() == 12
+}
+
+test "lingering in the middle before and after isn't part of a petal" {
+  stroke = trail(1, 740, 5_920, p => (0.4 * p.clamp(tau + 0.2, 7.0 * tau - 0.1).sin(), 0.0))
+  pace = offer_for(stroke).pace
+  turns = turns_by_calculus(1, 5_180) - turns_by_calculus(1, 740)
+  expect pace.waves == 12 and (F64(pace.sweep) / F64(turn)).is_near(turns, 0.002)
+}
+
+test "the first and last petals are timed alike, wherever their passes go" {
+  stroke = trail(1, 740, 1_480, p => (0.2 * p.sin(), 0.045 * (1.0 + p.cos()) * p.cos().abs()))
+  expect (F64(offer_for(stroke).pace.sweep) / F64(turn)).is_near(turns_by_calculus(1, 1_480), 0.001)
+}
+
+test "a daisy may lie wholly in the middle" {
+  expect verdict(trail(1, 740, 4_440, p => (0.08 * p.sin(), 0.01 * p.cos()))) == "Even to 12"
+}
+
+test "every swing has to pass within a tenth of the center" {
+  expect verdict(trail(1, 740, 4_440, p => (0.4 * p.sin(), 0.1))) == "Even to 12"
+  expect find_daisy(trail(1, 740, 4_440, p => (0.4 * p.sin(), 0.101))) is none
+  one_astray = trail(1, 740, 4_440, p => (0.4 * p.sin(), if 17.0 < p < 21.0 { 0.11 } else { 0.09 }))
+  expect find_daisy(one_astray) is none
+}
+
+test "a wiggle that nears the center and turns back isn't a daisy, however fast the wheel" {
+  expect verdict(trail(1, 500, 4_500, p => (0.21 + 0.19 * p.sin(), 0.0))) == "Even to 9"
+  expect find_daisy(trail(each(1..=4), 500, 4_500, p => (0.21 + 0.19 * p.sin(), 0.0))) is none
+}
+
+test "a daisy that stumbles or limps is left as drawn" {
+  stumbling = trail(1, 740, 4_440, p => (0.4 * (p + 2.0 * (p / 4.0).sin()).sin(), 0.0))
+  limping = trail(1, 740, 4_440, p => (max(0.6 * p.sin(), 0.15 * p.sin()), 0.0))
+  stroke = each(stumbling, limping)
+  expect find_daisy(stroke) is not none
+  expect offer_for(stroke) fails Miss.unsteady
+}
+
+test "a daisy's count has the limits of any border" {
+  expect offer_for(swing(1, 740, 740)) fails Miss.too_few
+  expect verdict(swing(1, 740, 1_110)) == "Even to 11"
+  expect offer_for(swing(4, 6_000, 12_000)) fails Miss.too_sparse
+  expect offer_for(trail(1, 60, 600, p => (0.4 * p.sin(), 0.0), frame_ms: 4)) fails Miss.too_crowded
+}
+
+test "unequal petals are evened to their average length" {
+  stroke = trail(1, 740, 4_440, p => (max(0.5 * p.sin(), 0.3 * p.sin()), 0.0))
+  tips = tips_of(offer_for(stroke).border.outline())
+  expect tips.size == 12 and tips.all(tip => (tip.radius - 4_000).abs() < 10)
+}
+
+test "a daisy that was saved without the wheel's angles gets no offer" {
+  expect offer_for(Stroke { ..swing(1, 740, 4_440), wheel_angles: [] }) fails Miss.wheel_unknown
 }
 
 // Any steady swing through the middle. `misses` has how far to one side each pass goes.
@@ -78,4 +156,20 @@ test "any daisy gets the petals that calculus gives, as long as the hand's" (
 
 test "no daisy gets an offer on a still wheel" (seed: u16) {
   expect verdict(any_flower(seed).stroke(0)) == told_to_kick
+}
+
+test "any jerking to and fro is a daisy, with petals that join up" (jerks: List<(StepMs, Radius)>) {
+  var wheel = kicked_wheel(1)
+  var stroke = Stroke(Spot { angle: 0, radius: 0 }, wheel)
+  for i, (ms, radius) in jerks {
+    for out in [max(radius, 150), 0] {
+      wheel.coast(ms)
+      stroke.extend(ms, Spot { angle: i * turn / 2, radius: out }, wheel)
+    }
+  }
+
+  expect (find_daisy(stroke) is none) == (jerks.size < 2)
+  petals = find_waves(stroke)
+  expect jerks.size - 2 <= petals.size <= jerks.size
+  for i in 1..petals.size { expect petals[i].start == petals[i - 1].end }
 }

@@ -1,7 +1,8 @@
 // The moment after an offer is taken. First the hand's waves slide into their even places, and
 // then the line runs on round the plate until it meets itself.
 import ./border { Border, steps_per_wave }
-import ./polar { Spot }
+import ./daisy { find_daisy }
+import ./polar { Spot, turn, unwind }
 import ./stroke { Stroke }
 import ./waves { find_waves }
 
@@ -17,7 +18,19 @@ pub fn Settling.new(stroke: Stroke, border: Border) -> Settling {
   duration = waves.sum(wave => wave.duration())
   span = waves[0].sweep().sign() * waves.size * steps_per_wave
   steps = stroke.samples.map(sample => (sample.time - waves[0].start.time) * span / duration)
-  Settling { from: stroke.spots(), steps, border }
+  Settling { from: starting_spots(stroke), steps, border }
+}
+
+// A daisy's passes through the middle can add up to whole turns, which would set it whirling.
+// Without them, every other petal slides half a turn, and all the same way.
+fn starting_spots(stroke: Stroke) -> List<Spot> {
+  var spots = stroke.spots()
+  daisy = find_daisy(stroke) else return spots
+  for i, folded in daisy.folded.samples {
+    spots[i].angle = unwind(spots[i].angle, folded.angle + turn / 4)
+  }
+
+  spots
 }
 
 pub fn Settling.advance(edit self, ms: Int) {

@@ -1,4 +1,5 @@
 // Finds the waves in a stroke, which are the hand's swings toward the rim and back.
+import ./daisy { find_daisy }
 import ./stroke { Sample, Stroke }
 
 // A smaller swing than this is a tremor. It's about four pixels on a laptop.
@@ -9,11 +10,14 @@ pub data Wave { start: Sample, end: Sample, height: Int }
 pub fn Wave.duration(self) -> Int { @end.time - @start.time }
 pub fn Wave.sweep(self) -> Int { @end.angle - @start.angle }
 
+pub fn find_waves(stroke: Stroke) -> List<Wave> {
+  if find_daisy(stroke) is some(daisy) { daisy.petals } else { find_wiggles(stroke.samples) }
+}
+
 // Each wave runs from the middle of one swing to the middle of the next swing that way. The hand
 // is quickest there, so that moment is much sharper than a crest, where it lingers. The swings
 // that begin and end the stroke may have been cut short, and are left out.
-pub fn find_waves(stroke: Stroke) -> List<Wave> {
-  samples = stroke.samples
+fn find_wiggles(samples: [Sample]) -> List<Wave> {
   turns = turning_points(samples)
   var waves = List<Wave>()
   for i in 0..turns.size - 3 by 2 {
@@ -28,7 +32,7 @@ pub fn find_waves(stroke: Stroke) -> List<Wave> {
 }
 
 // The positions of the samples at which the hand turned back. Crests and troughs alternate.
-fn turning_points(samples: [Sample]) -> List<Int> {
+pub fn turning_points(samples: [Sample]) -> List<Int> {
   var turns = List<Int>(), farthest = 0, heading = 0
   for i, sample in samples {
     moved = sample.radius - samples[farthest].radius

@@ -1,7 +1,7 @@
 import test_tabs { BrowserTab, TestColor, css, wait }
 import ../potter {
-  advice, colors_round, cream_round, hold, make_petals, open_studio, start_wiggle, stop_wheel,
-  wheel, wiggle,
+  advice, colors_round, cream_round, follow, hold, is_cream, make_petals, open_studio, start_wiggle,
+  stop_wheel, wheel, wiggle,
 }
 
 with test_tabs
@@ -39,6 +39,26 @@ test "a steady wiggle is evened into the nearest whole number of waves, all the 
   stop_wheel(tab)
   wait(2s)
   expect runs(cream_round(tab, 0.7, 240)) == 20
+}
+
+test "a daisy is evened into twelve petals, which meet in the middle" {
+  set_time_limit(240s)
+  tab = open_studio()
+  tab.set_frame_rate(20)
+  tab.click("Kick")
+  follow(tab, 740, 4_450, p => (0.4 * p.sin(), 0.01 * p.cos()))
+
+  // This hand moves in jumps of 50 ms, so its petals take 4.4 s, which is 1.005 turns.
+  expect advice(tab) == ["Close the border?", "Your hand made 11.9 waves a turn."]
+  tab.click("Even to 12")
+  stop_wheel(tab)
+  wait(2s)
+
+  // Each petal has two sides and one tip.
+  expect runs(cream_round(tab, 0.28, 120)) == 24
+  expect runs(cream_round(tab, 0.39, 120)) == 12
+  expect not cream_round(tab, 0.43, 120).has(true)
+  expect is_cream(tab, 0.0, 0.0)
 }
 
 test "the offer's sketches show the open stroke and the closed border" {

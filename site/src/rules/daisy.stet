@@ -1,0 +1,98 @@
+// Finds the petals of a daisy, which is a stroke whose every swing passes through the middle of the
+// plate and goes on out the other side.
+import ./polar { Point, Radius, plate_radius, radians, turn, unwind }
+import ./stroke { Sample, Stroke }
+import ./waves { Wave, turning_points }
+
+const middle = plate_radius / 10
+
+// Each pass through the middle adds or takes away half a turn, which isn't travel round the plate.
+// `folded` is the stroke as if every swing had gone out the same way, so that only the wheel
+// changes its angle. The petals are waves of that stroke, and their heights are their lengths.
+pub data Daisy { folded: Stroke, petals: List<Wave> }
+
+// When a swing came nearest to the center, and how near.
+data Pass { time: Int, radius: Radius }
+
+pub fn find_daisy(stroke: Stroke) -> Daisy? {
+  // Without the wheel's angles, all that there is to go by is how it looks on the plate.
+  hand = (stroke.in_room() else stroke).samples
+  tips = turning_points(hand).filter(i => hand[i].radius > hand[i - 1].radius)
+  if tips.size < 2 { return none }
+
+  var passes = List<Pass>()
+  for i in 1..tips.size { passes.push(try pass_through(hand[tips[i - 1]..=tips[i]])) }
+
+  var samples = copy stroke.samples
+  for i, sample in hand { samples[i].angle += hand[tips[0]].angle - sample.angle }
+  folded = Stroke { ..stroke, samples }
+  Daisy { petals: whole_petals(folded, hand, tips, passes), folded }
+}
+
+// It's none unless this swing, from one tip to the next, goes through the middle to the other side.
+fn pass_through(swing: [Sample]) -> Pass? {
+  apart = unwind(swing[swing.size - 1].angle - swing[0].angle, 0)
+  if apart.abs() <= turn / 4 { return none }
+
+  steps = List.filled_by(swing.size - 1, i => nearest_between(swing[i], swing[i + 1]))
+  steps.filter(pass => pass.radius <= middle).min_by(pass => pass.radius)
+}
+
+// The hand is quickest in the middle, and may cross all of it between two samples.
+fn nearest_between(before: Sample, after: Sample) -> Pass {
+  (from, to) = (before.spot().point(), after.spot().point())
+  if from == to { return Pass { time: before.time, radius: before.radius } }
+
+  (right, down) = (to.x - from.x, to.y - from.y)
+  part = (-(from.x * right + from.y * down) / (right * right + down * down)).clamp(0.0, 1.0)
+  Pass {
+    time: time_between(before, after, part),
+    radius: Point { x: from.x + part * right, y: from.y + part * down }.spot().radius,
+  }
+}
+
+fn time_between(from: Sample, to: Sample, part: F64) -> Int {
+  from.time + (part * F64(to.time - from.time)).round().to_int_clamped()
+}
+
+// Petals join at the passes. The first and the last may have been cut short, and are then left out.
+fn whole_petals(folded: Stroke, hand: [Sample], tips: [Int], passes: [Pass]) -> List<Wave> {
+  joins =
+    passes.map(it => Sample { time: it.time, angle: folded.at(it.time).angle, radius: it.radius })
+  var petals = List<Wave>()
+  for i, tip in tips {
+    from = if i > 0 { some(joins[i - 1]) } else { loose_end(folded, hand, tip, joins[i]) }
+    to = if i < joins.size { some(joins[i]) } else { loose_end(folded, hand, tip, joins[i - 1]) }
+    if from is some(start) and to is some(end) {
+      petals.push(Wave { start, end, height: hand[tip].radius })
+    }
+  }
+
+  petals
+}
+
+// A stroke may begin or end anywhere in the middle, and linger there. So that end of a petal is
+// taken to be as far inside the middle, in time and in angle, as the end that joins another petal.
+fn loose_end(folded: Stroke, hand: [Sample], tip: Int, join: Sample) -> Sample? {
+  left = try time_at_middle(hand[..=tip].reversed())
+  returned = try time_at_middle(hand[tip..])
+  Sample {
+    time: left + returned - join.time,
+    angle: folded.at(left).angle + folded.at(returned).angle - join.angle,
+    radius: join.radius,
+  }
+}
+
+// Follows one side of a petal from its tip, to the edge of the middle. That's measured along the
+// petal, so that it doesn't matter how far to one side the hand slips past.
+fn time_at_middle(side: [Sample]) -> Int? {
+  inside = try side.find_where(sample => along(sample, side[0]) <= F64(middle))
+  if inside == 0 { return none }
+
+  (from, to) = (along(side[inside - 1], side[0]), along(side[inside], side[0]))
+  time_between(side[inside - 1], side[inside], (from - F64(middle)) / (from - to))
+}
+
+fn along(sample: Sample, tip: Sample) -> F64 {
+  F64(sample.radius) * radians(sample.angle - tip.angle).cos()
+}

@@ -1,6 +1,7 @@
 import math { pi }
 import random
 import ./gesture { Gesture, kicked_wheel }
+import ./hands { trail, verdict }
 import ./stroke { Sample }
 
 const petals = Gesture { duration_ms: 4_400, radius: 0.7, depth: 0.06, wave_ms: 400, wobble: 1.0 }
@@ -106,4 +107,26 @@ test "hardly any scribble is even enough by chance to pass for a rhythm" {
 
 test "a hand whose swings vary by a quarter always gets an offer" {
   expect offers_in_200(25) == 200
+}
+
+const told_of_circles = "Left as drawn: Those circles went round the center. "
+  + "For a border of loops, circle to one side of it."
+
+test "circles that take in the center are left as drawn, either way round" {
+  height = each(0.3, -0.3)
+  expect verdict(trail(1, 740, 4_440, p => (0.1 + 0.3 * p.cos(), height * p.sin())))
+    == told_of_circles
+}
+
+test "a fast wheel, or a hand that goes slowly round a still one, gets its border" {
+  expect verdict(trail(4, 500, 3_000, p => (0.7 + 0.1 * p.sin(), 0.0))) == "Even to 2"
+  expect verdict(round_the_plate(8.0, 0)) == "Even to 8"
+}
+
+// Eight waves, from a hand that goes round the center with this many of them.
+fn round_the_plate(waves: F64, kicks: Int) -> Stroke {
+  trail(kicks, 500, 4_000, p => {
+    radius = 0.7 + 0.1 * p.sin()
+    (radius * (p / waves).cos(), radius * (p / waves).sin())
+  })
 }

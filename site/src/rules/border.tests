@@ -1,4 +1,4 @@
-import math { pi }
+import math { pi, tau }
 import random
 import ./gesture { Gesture, kicked_wheel }
 import ./hands { trail, verdict }
@@ -129,4 +129,34 @@ fn round_the_plate(waves: F64, kicks: Int) -> Stroke {
     radius = 0.7 + 0.1 * p.sin()
     (radius * (p / waves).cos(), radius * (p / waves).sin())
   })
+}
+
+type AnyKicks = Int where 0 <= it <= 4
+
+// Six times round an oval, either way. Its middle is `offset` of its radii from the plate's center.
+fn ovals(seed: Int, offset: F64, beat_ms: Int, kicks: Int) -> Stroke {
+  var rng = random.new(seed)
+  (width, start) = (0.25 + 0.1 * rng.float(), tau * rng.float())
+  height = width * (1.15 + 0.5 * rng.float()) * if seed % 2 == 0 { 1.0 } else { -1.0 }
+  trail(
+    kicks,
+    beat_ms,
+    6 * beat_ms,
+    p => (width * (offset + (p + start).cos()), height * (p + start).sin()),
+  )
+}
+
+test "ovals are told to move aside just when they take in the center" (
+  seed: u16,
+  beat_ms: Tempo,
+  kicks: AnyKicks,
+) {
+  offset = each(0.0, 0.2, 0.5, 1.1, 1.6)
+  expect (verdict(ovals(seed, offset, beat_ms, kicks)) == told_of_circles) == (offset < 1.0)
+}
+
+test "going round with one or two waves is circling, and with three isn't" (kicks: AnyKicks) {
+  waves = each(1.0, 1.5, 2.0, 2.4, 2.6, 3.0, 8.0)
+  stroke = round_the_plate(each(waves, -waves), kicks)
+  expect (verdict(stroke) == told_of_circles) == (waves < 2.5)
 }

@@ -1,5 +1,6 @@
 // A closed border, which is one wave repeated a whole number of times round the plate.
 import json { Json }
+import ./circling { circles_center }
 import ./daisy { Daisy, find_daisy }
 import ./polar { Spot, reach, turn }
 import ./rhythm { Miss, Pace, WaveCount, is_steady, measure }
@@ -58,6 +59,7 @@ pub spec fn is_nearest(count: Int, stroke: Stroke) -> Bool {
 // Fails with a Miss if the stroke should be left as it was drawn.
 pub fn offer_for(stroke: Stroke) -> Offer {
   claim if not is_steady(find_waves(stroke)) { fails }
+  claim if find_daisy(stroke) is none and circles_center(stroke, find_waves(stroke)) { fails }
   claim if succeeds { is_nearest(result.border.waves, stroke) }
   claim if succeeds { result.border.waves == result.pace.nearest() }
 
@@ -68,6 +70,7 @@ pub fn offer_for(stroke: Stroke) -> Offer {
   if daisy is not none and not stroke.knows_wheel() { fail Miss.wheel_unknown }
 
   waves = find_waves(stroke)
+  if daisy is none and circles_center(stroke, waves) { fail Miss.circling }
   pace = measure(waves)
 
   // A short wiggle in a long line isn't the rhythm of that line.

@@ -118,6 +118,19 @@ test "circles that take in the center are left as drawn, either way round" {
     == told_of_circles
 }
 
+test "circles round the center are left as drawn even if they change direction" {
+  stroke = trail(4, 1_300, 7_800, p => (0.1 + 0.3 * p.cos(), 0.3 * (p - 3.0 * tau).abs().sin()))
+  expect verdict(stroke) == told_of_circles
+}
+
+test "a stroke that was saved without the wheel's angles is circling if no wheel could explain it" {
+  height = each(0.3, -0.3)
+  circles = trail(1, 740, 4_440, p => (0.1 + 0.3 * p.cos(), height * p.sin()))
+  wiggles = trail(4, 500, 3_000, p => (0.7 + 0.1 * p.sin(), 0.0))
+  expect verdict(Stroke { samples: circles.samples }) == told_of_circles
+  expect offer_for(Stroke { samples: wiggles.samples }) == offer_for(wiggles)
+}
+
 test "a fast wheel, or a hand that goes slowly round a still one, gets its border" {
   expect verdict(trail(4, 500, 3_000, p => (0.7 + 0.1 * p.sin(), 0.0))) == "Even to 2"
   expect verdict(round_the_plate(8.0, 0)) == "Even to 8"

@@ -10,7 +10,14 @@ pub const most_per_turn = 120
 pub type WaveCount = Int where 1 <= it <= most_per_turn
 
 // Why some waves make no border.
-pub type Miss = too_few | unsteady | not_turning | too_crowded | too_sparse | wheel_unknown
+pub type Miss =
+  | too_few
+  | unsteady
+  | not_turning
+  | too_crowded
+  | too_sparse
+  | circling
+  | wheel_unknown
 
 // The hand made this many waves while it went `sweep` round the plate.
 pub data Pace { waves: Size, sweep: Int } where sweep > 0

@@ -173,3 +173,8 @@ test "going round with one or two waves is circling, and with three isn't" (kick
   stroke = round_the_plate(each(waves, -waves), kicks)
   expect (verdict(stroke) == told_of_circles) == (waves < 2.5)
 }
+
+test "a straight wiggle that just overshoots the center hasn't gone round it" {
+  below = each(0.001, -0.001, 0.0)
+  expect verdict(trail(1, 500, 4_500, p => (0.195 + 0.2 * p.sin(), below))) == "Even to 9"
+}

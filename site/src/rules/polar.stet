@@ -50,3 +50,8 @@ pub fn unwind(angle: Int, previous: Int) -> Int {
 
   previous + (angle - previous + turn / 2).floor_mod(turn) - turn / 2
 }
+
+// A hand that steps somewhere and straight back hasn't gone round the center.
+pub proof fn retraces(from: i32, to: i32) {
+  claim unwind(from, unwind(to, from)) == from
+}

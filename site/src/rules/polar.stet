@@ -48,10 +48,10 @@ pub fn unwind(angle: Int, previous: Int) -> Int {
   claim (result - angle) % turn == 0
   claim -turn <= 2 * (result - previous) <= turn
 
-  previous + (angle - previous + turn / 2).floor_mod(turn) - turn / 2
+  // A step of just half a turn keeps its sign, so that the step back undoes it.
+  step = angle.floor_mod(turn) - previous.floor_mod(turn)
+  previous + if 2 * step.abs() <= turn { step } else { step - step.sign() * turn }
 }
 
 // A hand that steps somewhere and straight back hasn't gone round the center.
-pub proof fn retraces(from: i32, to: i32) {
-  claim unwind(from, unwind(to, from)) == from
-}
+pub proof fn retraces(from: i32, to: i32) { claim unwind(from, unwind(to, from)) == from }

@@ -39,10 +39,13 @@ pub fn Stroke.knows_wheel(self) -> Bool { not @wheel_angles.is_empty() }
 pub fn Stroke.extend(edit self, ms: StepMs, nozzle: Spot, wheel: Wheel) {
   require @knows_wheel()
 
-  last = @last()
-  angle = unwind(nozzle.angle + wheel.angle, last.angle)
+  // The two are unwound apart, so that the wheel has no say in which way the hand passed the
+  // center.
+  (last, last_wheel_angle) = (@last(), @wheel_angles[@wheel_angles.size - 1])
+  wheel_angle = unwind(wheel.angle, last_wheel_angle)
+  angle = unwind(nozzle.angle, last.angle - last_wheel_angle) + wheel_angle
   @samples.push(Sample { time: last.time + ms, angle, radius: nozzle.radius })
-  @wheel_angles.push(unwind(wheel.angle, @wheel_angles[@wheel_angles.size - 1]))
+  @wheel_angles.push(wheel_angle)
 }
 
 // The hand's own path, which is what it would have trailed on a still wheel.

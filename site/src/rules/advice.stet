@@ -48,11 +48,11 @@ fn after(stroke: Stroke) -> Advice {
 }
 
 table reason(miss: Miss) -> Str {
-  :too_few     => "For a border, wiggle in and out five times or more while the wheel turns."
-  :unsteady    => "That had no steady rhythm. For a border, try counting a beat as you wiggle."
-  :not_turning => "Those waves didn't travel round the plate. Give the wheel a kick."
-  :too_crowded => "Those waves are too crowded for a border. Give the wheel a kick."
-  :too_sparse  => "The wheel is too fast for waves that slow. Brake, or wiggle faster."
-  :circling => "Those circles went round the center. For a border of loops, circle to one side of it."
+  :too_few       => "For a border, wiggle in and out five times or more while the wheel turns."
+  :unsteady      => "That had no steady rhythm. For a border, try counting a beat as you wiggle."
+  :not_turning   => "Those waves didn't travel round the plate. Give the wheel a kick."
+  :too_crowded   => "Those waves are too crowded for a border. Give the wheel a kick."
+  :too_sparse    => "The wheel is too fast for waves that slow. Brake, or wiggle faster."
+  :circling      => "Those circles went round the center. For a border of loops, circle to one side of it."
   :wheel_unknown => "That daisy was saved without the wheel's turns. For a border, trail it again."
 }

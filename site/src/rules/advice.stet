@@ -5,6 +5,9 @@ import ./polar { turn }
 import ./rhythm { Miss }
 import ./stroke { Stroke }
 
+// From this speed up, it isn't the wheel's fault if the waves don't travel.
+const enough_rpm = 5
+
 pub data Advice { title: Text, detail: Text }
 
 fn say(title: Str, detail: Str) -> Advice { Advice { title, detail } }
@@ -41,18 +44,19 @@ fn after(stroke: Stroke) -> Advice {
       return say("All the way round", "For petals, wiggle toward the rim and back as you go.")
     }
 
-    return say("Left as drawn", reason(miss))
+    return say("Left as drawn", reason(miss, stroke.last_rpm >= enough_rpm))
   }
 
   say("Kept as drawn", "It stays just as your hand made it.")
 }
 
-table reason(miss: Miss) -> Str {
-  :too_few       => "For a border, wiggle in and out five times or more while the wheel turns."
-  :unsteady      => "That had no steady rhythm. For a border, try counting a beat as you wiggle."
-  :not_turning   => "Those waves didn't travel round the plate. Give the wheel a kick."
-  :too_crowded   => "Those waves are too crowded for a border. Give the wheel a kick."
-  :too_sparse    => "The wheel is too fast for waves that slow. Brake, or wiggle faster."
-  :circling      => "Those circles went round the center. For a border of loops, circle to one side of it."
-  :wheel_unknown => "That daisy was saved without the wheel's turns. For a border, trail it again."
+table reason(miss: Miss, was_turning: Bool) -> Str {
+  :too_few       | _     => "For a border, wiggle in and out five times or more while the wheel turns."
+  :unsteady      | _     => "That had no steady rhythm. For a border, try counting a beat as you wiggle."
+  :not_turning   | true  => "Those waves didn't travel round the plate. Wiggle toward the rim and back, not from side to side."
+  :not_turning   | false => "Those waves didn't travel round the plate. Give the wheel a kick."
+  :too_crowded   | _     => "Those waves are too crowded for a border. Give the wheel a kick."
+  :too_sparse    | _     => "The wheel is too fast for waves that slow. Brake, or wiggle faster."
+  :circling      | _     => "Those circles went round the center. For a border of loops, circle to one side of it."
+  :wheel_unknown | _     => "That daisy was saved without the wheel's turns. For a border, trail it again."
 }

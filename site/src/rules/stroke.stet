@@ -11,9 +11,9 @@ pub data Sample is Json { time: Int, angle: Int, radius: Radius }
 
 pub fn Sample.spot(self) -> Spot { Spot { angle: @angle, radius: @radius } }
 
-// `wheel_angles` has the wheel's angle at each sample, counting whole turns too. It's empty in a
-// stroke that an earlier version of the page saved.
-pub data Stroke is Json { samples: List<Sample>, wheel_angles: List<Int> = [] }
+// `wheel_angles` has the wheel's angle at each sample, counting whole turns too, and `last_rpm`
+// is the speed that it showed at the last one. Earlier versions of the page saved neither.
+pub data Stroke is Json { samples: List<Sample>, wheel_angles: List<Int> = [], last_rpm: Int = 0 }
   where samples.size > 0 and (wheel_angles.size == 0 or wheel_angles.size == samples.size)
 
 // `nozzle` is a spot in the room, which the plate turns beneath.
@@ -21,6 +21,7 @@ pub fn Stroke.new(nozzle: Spot, wheel: Wheel) -> Stroke {
   Stroke {
     samples: [Sample { time: 0, angle: nozzle.angle + wheel.angle, radius: nozzle.radius }],
     wheel_angles: [wheel.angle],
+    last_rpm: wheel.rpm(),
   }
 }
 
@@ -46,6 +47,7 @@ pub fn Stroke.extend(edit self, ms: StepMs, nozzle: Spot, wheel: Wheel) {
   angle = unwind(nozzle.angle, last.angle - last_wheel_angle) + wheel_angle
   @samples.push(Sample { time: last.time + ms, angle, radius: nozzle.radius })
   @wheel_angles.push(wheel_angle)
+  @last_rpm = wheel.rpm()
 }
 
 // The hand's own path, which is what it would have trailed on a still wheel.

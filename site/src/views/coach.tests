@@ -105,6 +105,39 @@ test "a wiggle on a still wheel is told to kick" {
   tab = open_studio()
   wiggle(tab, [100; 12])
   expect advice(tab)[1] == "Those waves didn't travel round the plate. Give the wheel a kick."
+  tab.click("Kick")
+  expect advice(tab)[1] == "Those waves didn't travel round the plate. Give the wheel a kick."
+}
+
+test "a wiggle from side to side is told so, even once the wheel has stopped" {
+  set_time_limit(120s)
+  tab = open_studio()
+  tab.set_frame_rate(20)
+  tab.click("Kick")
+  follow(tab, 400, 1_200, p => (0.2 * p.sin(), 0.5))
+  expected: List<Text> = [
+    "Left as drawn",
+    "Those waves didn't travel round the plate. Wiggle toward the rim and back, not from side to side.",
+  ]
+
+  expect advice(tab) == expected
+  stop_wheel(tab)
+  expect advice(tab) == expected
+  tab.reload()
+  wait(100ms)
+  expect advice(tab) == expected
+}
+
+test "circles round the center are told to move to one side" {
+  set_time_limit(120s)
+  tab = open_studio()
+  tab.set_frame_rate(20)
+  tab.click("Kick")
+  follow(tab, 400, 2_000, p => (0.1 + 0.3 * p.cos(), 0.3 * p.sin()))
+  expect advice(tab) == [
+    "Left as drawn",
+    "Those circles went round the center. For a border of loops, circle to one side of it.",
+  ]
 }
 
 test "the advice leads from the kick to a rhythm, which five wiggles are enough for" {

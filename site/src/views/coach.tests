@@ -48,8 +48,8 @@ test "a daisy is evened into twelve petals, which meet in the middle" {
   tab.click("Kick")
   follow(tab, 740, 4_450, p => (0.4 * p.sin(), 0.01 * p.cos()))
 
-  // This hand moves in jumps of 50 ms, so its petals take 4.4 s, which is 1.005 turns.
-  expect advice(tab) == ["Close the border?", "Your hand made 11.9 waves a turn."]
+  // By calculus that's 12 petals in 1.013 turns, or 11.85 a turn.
+  expect advice(tab) == ["Close the border?", "Your hand made 11.8 waves a turn."]
   tab.click("Even to 12")
   stop_wheel(tab)
   wait(2s)

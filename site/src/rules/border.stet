@@ -5,7 +5,7 @@ import ./daisy { Daisy, find_daisy }
 import ./polar { Spot, reach, turn }
 import ./rhythm { Miss, Pace, WaveCount, is_steady, measure }
 import ./stroke { Stroke }
-import ./waves { Wave, find_waves }
+import ./waves { Wave, find_waves, waves_of }
 
 pub const steps_per_wave = 32
 
@@ -69,7 +69,7 @@ pub fn offer_for(stroke: Stroke) -> Offer {
   daisy = find_daisy(stroke)
   if daisy is not none and not stroke.knows_wheel() { fail Miss.wheel_unknown }
 
-  waves = find_waves(stroke)
+  waves = waves_of(stroke, daisy)
   if daisy is none and circles_center(stroke, waves) { fail Miss.circling }
   pace = measure(waves)
 

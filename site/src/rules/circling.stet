@@ -12,8 +12,8 @@ pub fn circles_center(stroke: Stroke, waves: [Wave]) -> Bool {
 }
 
 fn hand_sweeps(stroke: Stroke, waves: [Wave]) -> List<Int> {
-  hand = stroke.in_room() else return waves.map(beyond_any_wheel)
-  waves.map(wave => hand.at(wave.end.time).angle - hand.at(wave.start.time).angle)
+  if not stroke.knows_wheel() { return waves.map(beyond_any_wheel) }
+  waves.map(wave => stroke.hand_at(wave.end.time).angle - stroke.hand_at(wave.start.time).angle)
 }
 
 // A wheel turns one way and has a top speed, so this much of a wave's sweep can only be the hand's.

@@ -15,14 +15,16 @@ pub data Daisy { folded: Stroke, petals: List<Wave> }
 data Pass { time: Int, radius: Radius }
 
 pub fn find_daisy(stroke: Stroke) -> Daisy? {
-  // Without the wheel's angles, all that there is to go by is how it looks on the plate.
-  hand = (stroke.in_room() else stroke).samples
-  tips = turning_points(hand).filter(i => hand[i].radius > hand[i - 1].radius)
+  tips = turning_points(stroke.samples)
+    .filter(i => stroke.samples[i].radius > stroke.samples[i - 1].radius)
   if tips.size < 2 { return none }
 
   var passes = List<Pass>()
-  for i in 1..tips.size { passes.push(try pass_through(hand[tips[i - 1]..=tips[i]])) }
+  for i in 1..tips.size {
+    passes.push(try pass_through(stroke.in_room(tips[i - 1], tips[i])))
+  }
 
+  hand = stroke.in_room(0, stroke.samples.size - 1)
   var samples = copy stroke.samples
   for i, sample in hand { samples[i].angle += hand[tips[0]].angle - sample.angle }
   folded = Stroke { ..stroke, samples }
@@ -34,7 +36,15 @@ fn pass_through(swing: [Sample]) -> Pass? {
   apart = unwind(swing[swing.size - 1].angle - swing[0].angle, 0)
   if apart.abs() <= turn / 4 { return none }
 
-  steps = List.filled_by(swing.size - 1, i => nearest_between(swing[i], swing[i + 1]))
+  // The hand came nearest on its way to or from the nearest sample.
+  least = (swing.min_by(sample => sample.radius) else panic("a swing has two ends")).radius
+  var steps = List<Pass>()
+  for i in 1..swing.size {
+    if min(swing[i - 1].radius, swing[i].radius) == least {
+      steps.push(nearest_between(swing[i - 1], swing[i]))
+    }
+  }
+
   steps.filter(pass => pass.radius <= middle).min_by(pass => pass.radius)
 }
 

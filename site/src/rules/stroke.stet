@@ -50,18 +50,36 @@ pub fn Stroke.extend(edit self, ms: StepMs, nozzle: Spot, wheel: Wheel) {
   @last_rpm = wheel.rpm()
 }
 
-// The hand's own path, which is what it would have trailed on a still wheel.
-pub fn Stroke.in_room(self) -> Stroke? {
-  if not @knows_wheel() { return none }
-  var samples = copy @samples
-  for i, angle in @wheel_angles { samples[i].angle -= angle }
-  Stroke { samples, wheel_angles: List.filled(samples.size, 0) }
+// The hand's own path from one sample to another, which is what it would have trailed on a still
+// wheel. Without the wheel's angles, all that there is to go by is its path on the plate.
+pub fn Stroke.in_room(self, first: Int, last: Int) -> List<Sample> {
+  var path: List<Sample> = @samples[first..=last]
+  if @knows_wheel() {
+    for i in first..=last { path[i - first].angle -= @wheel_angles[i] }
+  }
+
+  path
 }
 
 // Where the slip was landing at a time that may fall between two samples.
 pub fn Stroke.at(self, time: Int) -> Spot {
+  (before, after) = @around(time)
+  between(@samples[before..=after], time)
+}
+
+// Where in the room the hand was at that time.
+pub fn Stroke.hand_at(self, time: Int) -> Spot {
+  (before, after) = @around(time)
+  between(@in_room(before, after), time)
+}
+
+// The positions of the samples on either side of a time. Past an end, both are that end's.
+fn Stroke.around(self, time: Int) -> (Int, Int) {
   next = @samples.partition_point(sample => sample.time <= time)
-  after = @samples.get(next) else return @last().spot()
-  before = @samples.get(next - 1) else return @first().spot()
+  (max(next - 1, 0), min(next, @samples.size - 1))
+}
+
+fn between(samples: [Sample], time: Int) -> Spot {
+  [before, after] = samples else return samples[0].spot()
   before.spot().toward(after.spot(), time - before.time, after.time - before.time)
 }

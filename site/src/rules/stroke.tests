@@ -41,5 +41,7 @@ test "the hand's own path doesn't depend on the wheel" {
   hand = Gesture { duration_ms: 4_000, radius: 0.5, depth: 0.1, sway: 0.2 }
   frame_ms: StepMs = each(16, 250)
   still = hand.trail(kicked_wheel(0), frame_ms: frame_ms)
-  expect hand.trail(kicked_wheel(4), frame_ms: frame_ms).in_room() == still
+  turning = hand.trail(kicked_wheel(4), frame_ms: frame_ms)
+  expect turning.in_room(0, still.samples.size - 1) == still.samples
+  for time in [-1, 0, 1_234, 4_000, 4_001] { expect turning.hand_at(time) == still.at(time) }
 }

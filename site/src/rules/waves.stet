@@ -1,5 +1,5 @@
 // Finds the waves in a stroke, which are the hand's swings toward the rim and back.
-import ./daisy { find_daisy }
+import ./daisy { Daisy, find_daisy }
 import ./stroke { Sample, Stroke }
 
 // A smaller swing than this is a tremor. It's about four pixels on a laptop.
@@ -10,8 +10,11 @@ pub data Wave { start: Sample, end: Sample, height: Int }
 pub fn Wave.duration(self) -> Int { @end.time - @start.time }
 pub fn Wave.sweep(self) -> Int { @end.angle - @start.angle }
 
-pub fn find_waves(stroke: Stroke) -> List<Wave> {
-  if find_daisy(stroke) is some(daisy) { daisy.petals } else { find_wiggles(stroke.samples) }
+pub fn find_waves(stroke: Stroke) -> List<Wave> { waves_of(stroke, find_daisy(stroke)) }
+
+// The same, for a caller that has already looked for a daisy in this stroke.
+pub fn waves_of(stroke: Stroke, daisy: Daisy?) -> List<Wave> {
+  if daisy is some(found) { found.petals } else { find_wiggles(stroke.samples) }
 }
 
 // Each wave runs from the middle of one swing to the middle of the next swing that way. The hand

@@ -5,7 +5,8 @@ import ./waves { Wave }
 import ./wheel { top_speed }
 
 // Whether the hand went round with every one or two waves, which is under 2.5 before rounding. The
-// waves are taken in pairs, in which going to and fro cancels out, and a lone wave counts as a pair.
+// waves are taken in pairs, in which going to and fro cancels out, and a lone wave counts as a
+// pair.
 pub fn circles_center(stroke: Stroke, waves: [Wave]) -> Bool {
   round = hand_sweeps(stroke, waves).chunks(2).map(pair => pair.sum().abs()).sum()
   2 * max(waves.size, 2) * turn < 5 * round

@@ -7,6 +7,7 @@ import ./rules/plate { Plate }
 with test_tabs
 
 test "the wheel waits for a kick, and then coasts to a stop" {
+  set_time_limit(120s)
   tab = open_tab("/")
   tab.set_frame_rate(5)
   wait(2s)

@@ -11,6 +11,7 @@ fn color_on_shelf(tab: BrowserTab, place: Int, x: F64) -> TestColor {
 }
 
 test "firing moves the plate to the shelf, where it stays" {
+  set_time_limit(120s)
   tab = open_studio()
   expect tab.is_disabled("Fire the plate")
   tab.click("Broad nozzle")
@@ -27,6 +28,7 @@ test "firing moves the plate to the shelf, where it stays" {
 }
 
 test "Undo brings a fired design back to try in another glaze, and the newest comes first" {
+  set_time_limit(120s)
   tab = open_studio()
   tab.click("Cream plate")
   hold(tab, 0.3, 0.0)

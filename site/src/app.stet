@@ -10,14 +10,16 @@ import ./state/pointer
 import ./state/studio
 import ./views/coach { Coach }
 import ./views/kiln { Kiln }
-import ./views/lessons { Lessons }
+import ./views/lessons { Lessons, ShowMe }
 import ./views/pedals { Pedals }
 import ./views/shelf { Shelf }
-import ./views/stage { Stage }
+import ./views/stage { Stage, WheelCanvas }
 import ./views/tools { Tools }
 import ./views/viewer { Viewer }
 
-// No timer or frame can kick the wheel. The samples are made on wheels of their own.
+// Every way to kick the wheel begins in one of four small views, none of which may wait for a frame
+// or set one of the browser's timers. No claim can name a page's `sleep`, so give them no tasks.
+// The samples are made on wheels of their own.
 claim never uses Wheel.kick except [studio.kick, samples.make_samples]
 
 claim never uses studio.kick except [
@@ -27,8 +29,12 @@ claim never uses studio.kick except [
   demonstration.begin,
 ]
 
+claim never uses pointer.press except [WheelCanvas]
+claim never uses keyboard.run_shortcut except [Room]
+claim never uses demonstration.begin except [ShowMe]
+
 view Page() {
-  <main class="dark" on.keydown={keyboard.run_shortcut(event)}>
+  <Room>
     <div class="studio">
       <header>
         <h1>"Slip on the Kick Wheel"</h1>
@@ -53,5 +59,13 @@ view Page() {
     }
     <dialog.ConfirmDialog/>
     <tooltips.Tooltips/>
-  </main>
+  </Room>
+}
+
+// The shortcuts work anywhere in here.
+view Room(children: view()) {
+  claim never uses Timer except [children]
+  claim never uses Window except [children]
+
+  <main class="dark" on.keydown={keyboard.run_shortcut(event)}>children()</main>
 }

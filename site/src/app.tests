@@ -1,6 +1,6 @@
 import json
-import test_tabs { css, open_tab, wait }
-import ./potter { hold, is_cream, open_studio, wheel }
+import test_tabs { BrowserTab, css, open_tab, wait }
+import ./potter { fire, hold, is_cream, open_studio, speed, stop_wheel, wheel, wiggle }
 import ./rules/gesture { Gesture, kicked_wheel }
 import ./rules/plate { Plate }
 
@@ -20,6 +20,49 @@ test "the wheel waits for a kick, and then coasts to a stop" {
   expect tab.texts(css("#speed")) == ["5 rpm"]
   wait(30s)
   expect tab.texts(css("#speed")) == ["0 rpm"]
+}
+
+test "a wheel that's left alone all day never starts" {
+  tab = open_studio()
+  always(() => speed(tab) == "0 rpm", () => wait(24h))
+}
+
+fn rpm(tab: BrowserTab) -> Int { speed(tab).cut(' ').0.to_int() else panic("not a speed") }
+
+test "nothing else that the potter does speeds up the wheel, whether it's turning or still" {
+  set_time_limit(240s)
+  tab = open_studio()
+  tab.click("Kick")
+  wiggle(tab, [100; 12])
+  if each(true, false) { stop_wheel(tab) }
+
+  var slowest = rpm(tab)
+  for chore in Chore.all {
+    do_chore(tab, chore)
+    wait(300ms)
+    expect rpm(tab) <= slowest
+    slowest = rpm(tab)
+  }
+}
+
+type Chore = even | step_back | dip | trail | use_keys | read_help | look_away | resize | fire_plate
+
+fn do_chore(tab: BrowserTab, chore: Chore) {
+  match chore {
+    :even => tab.click(css(".choices .primary"))
+    :step_back => for button in ["Undo", "Redo", "Wipe"] { tab.click(button) }
+    :dip => for choice in ["Iron plate", "Rust slip", "Broad nozzle"] { tab.click(choice) }
+    :trail => hold(tab, 0.0, 1.05, time: 300ms)
+    :use_keys => for key in ["space", "left", "right", "e", "enter"] { tab.press_in(wheel(), key) }
+    :read_help => for button in ["Help", "Close"] { tab.click(button) }
+    :look_away => {
+      tab.hide()
+      wait(1s)
+      tab.show()
+    }
+    :resize => tab.resize(900, 700)
+    :fire_plate => fire(tab)
+  }
 }
 
 test "an unfinished plate is still on the wheel after a reload" {

@@ -47,6 +47,9 @@ pub fn Wheel.coast(edit self, ms: StepMs) {
   claim if ms > 0 { @speed < old @speed or @speed == 0 }
   claim if old @speed == 0 { @angle == old @angle }
 
+  // The plate is seen to turn forward, and at no more than the speed that it had.
+  claim @speed * ms / 1000 <= (@angle - old @angle).floor_mod(turn) <= old @speed * ms / 1000
+
   loss = ((@speed + bearing_drag) * ms).ceil_div(coasting_ms)
   slower = max(@speed - loss, 0)
   @angle = (@angle + (@speed + slower) / 2 * ms / 1000) % turn

@@ -14,6 +14,8 @@ const lessons = [
 var lessons_begun = 0
 
 pub fn begin() {
+  claim studio.kick.calls.size <= 1
+
   if studio.is_trailing { return }
   if studio.rpm < 12 { studio.kick() }
   while studio.rpm > 17 { studio.brake() }

@@ -24,6 +24,9 @@ var radius: Radius = 7_000
 var heading = 0
 
 pub fn run_shortcut(event: KeyEvent) {
+  claim studio.kick.calls.size <= 1
+  claim before studio.kick() { not event.repeat }
+
   shortcut = @listener.press(event, commands) else return
   match shortcut {
     :kick => if not event.repeat { studio.kick() }

@@ -5,6 +5,9 @@ import ./studio
 
 // A press on the flywheel is a kick, so a second finger can kick while the first one trails.
 pub fn press(event: PointerEvent) {
+  claim studio.kick.calls.size <= 1
+  claim before studio.kick() { event.button == 0 and is_over_plate(_) returned false }
+
   if event.button != 0 { return }
   if not is_over_plate(event) { return studio.kick() }
   studio.squeeze(:pointer(event.id), point_of(event).spot())

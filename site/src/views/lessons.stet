@@ -9,10 +9,17 @@ pub view Lessons() {
   var shows_help = false
 
   <div class="row lessons">
-    <button on.click={demonstration.begin()}><Icon name={icons.play}/>"Show me"</button>
+    <ShowMe/>
     <button on.click={@shows_help = true}><Icon name={icons.book_open}/>"Help"</button>
   </div>
   if @shows_help { <Help on.close={@shows_help = false}/> }
+}
+
+pub view ShowMe() {
+  claim never uses Timer
+  claim never uses Window
+
+  <button on.click={demonstration.begin()}><Icon name={icons.play}/>"Show me"</button>
 }
 
 view Help(on.close) {

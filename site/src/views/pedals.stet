@@ -3,6 +3,9 @@ import icons { Icon }
 import ../state/studio
 
 pub view Pedals() {
+  claim never uses Timer
+  claim never uses Window
+
   <div class="pedals">
     <button class="kick" class.primary={studio.rpm == 0} on.click={studio.kick()}>
       <Icon name={icons.footprints}/>

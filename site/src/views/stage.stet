@@ -20,6 +20,12 @@ pub view Stage() {
     @scene = Scene(canvas, wanted)
   }
 
+  task watch_size {
+    await Window.wait_for_match("canvas#wheel")
+    canvas = document.element("canvas#wheel")
+    ResizeObserver(_ => fit(canvas)).observe(canvas)
+  }
+
   task repaint {
     restart on @pixels,
       studio.wheel,
@@ -31,6 +37,14 @@ pub view Stage() {
 
     if edit @scene is some(scene) { paint(edit scene) }
   }
+
+  <WheelCanvas/>
+}
+
+// This stands apart from the painting, which runs in every frame and so mustn't be able to kick.
+pub view WheelCanvas() {
+  claim never uses Timer
+  claim never uses Window
 
   <canvas
     id="wheel"
@@ -47,7 +61,6 @@ pub view Stage() {
     on.keyup={keyboard.lift(event)}
     on.blur={keyboard.leave()}
     on.contextmenu={if studio.is_trailing { event.prevent_default() }}
-    on.mount={ResizeObserver(_ => fit(element)).observe(element)}
   ></canvas>
 }
 

@@ -36,6 +36,15 @@ test "a tap on a still plate leaves a dot, which outlasts a change of size" {
   expect is_cream(tab, -0.3, 0.4) and not is_cream(tab, 0.3, 0.4)
 }
 
+test "the canvas has as many pixels as it takes up, at any size" {
+  tab = open_studio()
+  for (width, height) in [(1600, 1000), (400, 800)] {
+    tab.resize(width, height)
+    wait(100ms)
+    expect tab.attribute(wheel(), "width") == tab.bounding_box(wheel()).width.to_fixed(0)
+  }
+}
+
 test "a press on the flywheel is a kick, and leaves no slip" {
   tab = open_studio()
   hold(tab, 0.0, 1.2)

@@ -42,29 +42,59 @@ pub fn Pace.tenths(self) -> Int {
   10 * @waves * turn / @sweep
 }
 
-// No wave's time is over a third from the average, and a typical one is within an eighth.
+// No wave's time is over a third from the average, and a typical one is within an eighth. Each wave
+// is scaled up to compare with the total, since an average would have to be rounded.
 fn keeps_time(waves: [Wave]) -> Bool {
-  average = waves.sum(wave => wave.duration()) / waves.size
-  waves.all(wave => 3 * (wave.duration() - average).abs() <= average)
-    and 8 * waves.sum(wave => (wave.duration() - average).abs()) <= average * waves.size
+  total = waves.sum(wave => wave.duration())
+  waves.all(wave => 3 * (waves.size * wave.duration() - total).abs() <= total)
+    and 8 * waves.sum(wave => (waves.size * wave.duration() - total).abs()) <= waves.size * total
 }
 
 // No wave is over twice the average height, or under half of it.
 fn keeps_height(waves: [Wave]) -> Bool {
-  average = waves.sum(wave => wave.height) / waves.size
-  waves.all(wave => average <= 2 * wave.height and wave.height <= 2 * average)
+  total = waves.sum(wave => wave.height)
+  waves.all(wave => total <= 2 * waves.size * wave.height and waves.size * wave.height <= 2 * total)
+}
+
+pub spec fn ms_in(wave: Wave) -> Int { wave.end.time - wave.start.time }
+
+// README.md's limits on steadiness, which share no constant or helper with the code.
+pub spec fn meets_limits(waves: [Wave]) -> Bool {
+  (count, ms, height) = (waves.size, waves.sum(ms_in), waves.sum(wave => wave.height))
+  count >= 3
+    and (every wave in waves { 2 * ms <= 3 * count * ms_in(wave) <= 4 * ms })
+    and 8 * waves.sum(wave => (count * ms_in(wave) - ms).abs()) <= count * ms
+    and (every wave in waves { height <= 2 * count * wave.height <= 4 * height })
 }
 
 // This goes by the clock and not by the plate, since it's the wheel that crowds a steady hand.
 pub fn is_steady(waves: [Wave]) -> Bool {
+  claim result == meets_limits(waves)
   claim if result { waves.size >= 3 }
   claim if result {
     every a in waves {
-      every b in waves { a.duration() <= 2 * b.duration() }
+      every b in waves {
+        a.duration() <= 2 * b.duration() and a.height <= 4 * b.height
+      }
     }
   }
 
   waves.size >= fewest_waves and keeps_time(waves) and keeps_height(waves)
+}
+
+// Nobody has to be a machine. Times may differ by an eighth, and heights may double.
+pub proof fn wavering_is_steady(waves: [Wave], ms: Size, height: Size) {
+  require waves.size >= 3
+  require every wave in waves { ms <= ms_in(wave) <= ms + ms / 8 }
+  require every wave in waves { height <= wave.height <= 2 * height }
+
+  claim meets_limits(waves)
+
+  spec count = waves.size
+  spec total = waves.sum(ms_in)
+  sum_bounds(waves, ms_in, ms, ms + ms / 8)
+  sum_bounds(waves, wave => wave.height, height, 2 * height)
+  sum_bounds(waves, wave => (count * ms_in(wave) - total).abs(), 0, count * (ms / 8))
 }
 
 // Fails with a Miss if these waves can't be evened into a border.

@@ -27,6 +27,19 @@ test "a stumble, a limp, or a wave of quite another size isn't steady" {
   expect measure(timed([400; 4]) + [wave_of(400, height: each(200, 3_000))]) fails Miss.unsteady
 }
 
+test "each limit on steadiness holds to the millisecond, even if the average isn't whole" {
+  last = each(256, 257, 557, 558)
+  expect is_steady(timed([400; 7] + [403, last])) == (257 <= last <= 557)
+  expect is_steady(timed([350, 450, 350, 450])) and not is_steady(timed([349, 450, 350, 450]))
+}
+
+fn sized(heights: [Int]) -> List<Wave> { heights.map(height => wave_of(400, height: height)) }
+
+test "a wave may be from just half to just twice the average height" {
+  expect is_steady(sized([200, 500, 500])) and not is_steady(sized([200, 500, 501]))
+  expect is_steady(sized([200, 200, 800])) and not is_steady(sized([200, 200, 801]))
+}
+
 test "it takes three waves to show a rhythm" {
   expect measure([]) fails Miss.too_few
   expect measure(timed([400, 400])) fails Miss.too_few

@@ -3,7 +3,7 @@ import json { Json }
 import ./circling { circles_center }
 import ./daisy { Daisy, find_daisy }
 import ./polar { Spot, reach, turn }
-import ./rhythm { Miss, Pace, WaveCount, is_steady, measure }
+import ./rhythm { Miss, Pace, WaveCount, angle_in, measure, meets_limits, ms_in, would_go_round }
 import ./stroke { Stroke }
 import ./waves { Wave, find_waves, waves_of }
 
@@ -52,14 +52,32 @@ pub data Offer { border: Border, pace: Pace }
 // Whether no whole number is nearer than `count` to the waves per turn in this stroke.
 pub spec fn is_nearest(count: Int, stroke: Stroke) -> Bool {
   waves = find_waves(stroke)
-  sweep = waves.sum(wave => wave.sweep()).abs()
+  sweep = waves.sum(angle_in).abs()
   sweep > 0 and 2 * (count * sweep - waves.size * turn).abs() <= sweep
+}
+
+// The stroke's waves are steady, and they fill half of its time.
+pub spec fn has_rhythm(stroke: Stroke) -> Bool {
+  waves = find_waves(stroke)
+  ms = stroke.samples[stroke.samples.size - 1].time - stroke.samples[0].time
+  meets_limits(waves) and waves.sum(ms_in) > 0 and 2 * waves.sum(ms_in) >= ms
+}
+
+// All that a stroke needs in order to get an offer.
+pub spec fn earns_offer(stroke: Stroke) -> Bool {
+  waves = find_waves(stroke)
+  is_countable = if find_daisy(stroke) is none {
+    not circles_center(stroke, waves)
+  } else {
+    stroke.wheel_angles.size > 0
+  }
+
+  has_rhythm(stroke) and would_go_round(waves) and is_countable
 }
 
 // Fails with a Miss if the stroke should be left as it was drawn.
 pub fn offer_for(stroke: Stroke) -> Offer {
-  claim if not is_steady(find_waves(stroke)) { fails }
-  claim if find_daisy(stroke) is none and circles_center(stroke, find_waves(stroke)) { fails }
+  claim succeeds == earns_offer(stroke)
   claim if succeeds { is_nearest(result.border.waves, stroke) }
   claim if succeeds { result.border.waves == result.pace.nearest() }
 
@@ -73,8 +91,9 @@ pub fn offer_for(stroke: Stroke) -> Offer {
   if daisy is none and circles_center(stroke, waves) { fail Miss.circling }
   pace = measure(waves)
 
-  // A short wiggle in a long line isn't the rhythm of that line.
-  if 2 * waves.sum(wave => wave.duration()) < stroke.duration() { fail Miss.unsteady }
+  // A short wiggle in a long line isn't the rhythm of that line, and no rhythm takes no time.
+  ms = waves.sum(wave => wave.duration())
+  if ms == 0 or 2 * ms < stroke.duration() { fail Miss.unsteady }
 
   motif = if daisy is some(found) { average_petal(found) } else { average_wave(stroke, waves) }
   Offer { border: Border { waves: pace.nearest(), start: waves[0].start.angle, motif }, pace }

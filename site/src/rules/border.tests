@@ -72,6 +72,27 @@ test "a short wiggle at the start of a long ring gets no border" {
   expect offer_for(Stroke { samples }) fails Miss.unsteady
 }
 
+test "the waves have to fill half of the stroke's time, to the millisecond" {
+  // Four waves of 400 ms are timed.
+  var samples = zigzag(12, 200)
+  time = each(3_200, 3_201)
+  samples.push(Sample { ..samples[11], time })
+  expect (verdict(Stroke { samples }) == "Even to 10") == (time == 3_200)
+}
+
+// A saved stroke could hold these, and taking their offer used to divide by zero.
+test "waves that take no time have no rhythm" {
+  expect offer_for(Stroke { samples: zigzag(12, 0) }) fails Miss.unsteady
+}
+
+fn zigzag(corners: Size, swing_ms: Int) -> List<Sample> {
+  List.filled_by(corners, i => Sample {
+    time: i * swing_ms,
+    angle: i * 50_000,
+    radius: 5_000 + i % 2 * 1_000,
+  })
+}
+
 // Twenty swings, whose times and sizes vary at random by up to this percentage.
 fn scribble(seed: Int, percent: Int) -> Stroke {
   var rng = random.new(seed), samples = List<Sample>(), from = 5_000

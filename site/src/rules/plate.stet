@@ -1,11 +1,9 @@
 // A plate and its decoration. Other files can't write `marks`, so only `even_last` replaces one.
 import json { Json }
-import ./border { Border, Offer, is_nearest, offer_for }
+import ./border { Border, Offer, earns_offer, has_rhythm, is_nearest, offer_for }
 import ./materials { Nozzle, Slip }
 import ./polar { Spot }
-import ./rhythm { is_steady }
 import ./stroke { Stroke }
-import ./waves { find_waves }
 
 pub type Line = drawn(Stroke) | evened(Border)
 pub Line is Json
@@ -27,19 +25,26 @@ pub fn Plate.new(ground: Slip) -> Plate { Plate { ground, marks: [] } }
 
 pub fn Plate.add(edit self, take stroke: Stroke, slip: Slip, nozzle: Nozzle) {
   claim @marks == old @marks + [Mark { slip, nozzle, line: :drawn(old stroke) }]
+  claim @ground == old @ground
 
   @marks.push(Mark { slip, nozzle, line: :drawn(stroke) })
 }
 
 // The border that `even_last` would make.
 pub fn Plate.offer(self) -> Offer? {
+  claim if @marks.last() is some(mark) and mark.line is :drawn(stroke) {
+    if earns_offer(stroke) { result == offer_for(stroke) } else { result is none }
+  } else {
+    result is none
+  }
+
   :drawn(stroke) = (try @marks.last()).line else return none
   offer_for(stroke) catch _ { return none }
 }
 
 // Puts a border in place of the newest stroke, if that has a steady rhythm.
 pub fn Plate.even_last(edit self) {
-  claim @marks.size == old @marks.size
+  claim @marks.size == old @marks.size and @ground == old @ground
   claim every i in 0..@marks.size - 1 { @marks[i] == (old @marks)[i] }
   claim every i, before in old @marks { @marks[i] == before or corrects(@marks[i], before) }
   claim if (old self).offer() is some(offered) {
@@ -54,7 +59,7 @@ pub fn Plate.even_last(edit self) {
 spec fn corrects(after: Mark, before: Mark) -> Bool {
   :drawn(stroke) = before.line else return false
   :evened(border) = after.line else return false
-  is_steady(find_waves(stroke))
+  has_rhythm(stroke)
     and is_nearest(border.waves, stroke)
     and after.slip == before.slip
     and after.nozzle == before.nozzle

@@ -31,6 +31,7 @@ pub fn Pace.nearest(self) -> Int {
 
   // A border never gains or loses more than half a wave.
   claim 2 * @gap(result) <= @sweep
+  claim @gap(result) < @gap(result + 1)
 
   (2 * @waves * turn + @sweep) / (2 * @sweep)
 }
@@ -97,11 +98,21 @@ pub proof fn wavering_is_steady(waves: [Wave], ms: Size, height: Size) {
   sum_bounds(waves, wave => (count * ms_in(wave) - total).abs(), 0, count * (ms / 8))
 }
 
+pub spec fn angle_in(wave: Wave) -> Int { wave.end.angle - wave.start.angle }
+
+// The waves all go one way round the plate, at from 0.5 to just under 120.5 a turn.
+pub spec fn would_go_round(waves: [Wave]) -> Bool {
+  sweep = waves.sum(angle_in).abs()
+  ((every wave in waves { angle_in(wave) > 0 }) or (every wave in waves { angle_in(wave) < 0 }))
+    and sweep <= 2 * waves.size * turn < 241 * sweep
+}
+
 // Fails with a Miss if these waves can't be evened into a border.
 pub fn measure(waves: [Wave]) -> Pace {
+  claim succeeds == (meets_limits(waves) and would_go_round(waves))
   claim if succeeds { is_steady(waves) and 1 <= result.nearest() <= most_per_turn }
   claim if succeeds { result.waves == waves.size }
-  claim if succeeds { result.sweep == waves.sum(wave => wave.sweep()).abs() }
+  claim if succeeds { result.sweep == waves.sum(angle_in).abs() }
 
   if waves.size < fewest_waves { fail Miss.too_few }
   if not is_steady(waves) { fail Miss.unsteady }

@@ -2,7 +2,8 @@
 // plate and goes on out the other side.
 import ./polar { Point, Radius, plate_radius, radians, turn, unwind }
 import ./stroke { Sample, Stroke }
-import ./waves { Wave, turning_points }
+import ./swings { turning_points }
+import ./waves { Wave }
 
 const middle = plate_radius / 10
 

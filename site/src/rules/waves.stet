@@ -1,9 +1,7 @@
 // Finds the waves in a stroke, which are the hand's swings toward the rim and back.
 import ./daisy { Daisy, find_daisy }
 import ./stroke { Sample, Stroke }
-
-// A smaller swing than this is a tremor. It's about four pixels on a laptop.
-const least_swing = 150
+import ./swings { turning_points }
 
 pub data Wave { start: Sample, end: Sample, height: Int }
 
@@ -32,23 +30,6 @@ fn find_wiggles(samples: [Sample]) -> List<Wave> {
   }
 
   waves
-}
-
-// The positions of the samples at which the hand turned back. Crests and troughs alternate.
-pub fn turning_points(samples: [Sample]) -> List<Int> {
-  var turns = List<Int>(), farthest = 0, heading = 0
-  for i, sample in samples {
-    moved = sample.radius - samples[farthest].radius
-    if moved * heading > 0 {
-      farthest = i
-    } else if moved.abs() >= least_swing {
-      if heading != 0 { turns.push(farthest) }
-      heading = if moved > 0 { 1 } else { -1 }
-      farthest = i
-    }
-  }
-
-  turns
 }
 
 // Where a swing from one turning point to the next was half done.

@@ -25,8 +25,17 @@ pub fn Spot.point(self) -> Point {
   Point { x: distance * radians(@angle).cos(), y: distance * radians(@angle).sin() }
 }
 
+pub spec fn is_between(value: Int, one: Int, other: Int) -> Bool {
+  min(one, other) <= value <= max(one, other)
+}
+
 // The spot that's `part` out of `whole` of the way to another.
 pub fn Spot.toward(self, other: Spot, part: Int, whole: Int) -> Spot {
+  claim if 0 <= part <= whole {
+    is_between(result.angle, @angle, other.angle)
+      and is_between(result.radius, @radius, other.radius)
+  }
+
   Spot {
     angle: @angle + (other.angle - @angle) * part / whole,
     radius: @radius + (other.radius - @radius) * part / whole,

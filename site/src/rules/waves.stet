@@ -1,5 +1,6 @@
 // Finds the waves in a stroke, which are the hand's swings toward the rim and back.
 import ./daisy { Daisy, find_daisy }
+import ./polar { is_between }
 import ./stroke { Sample, Stroke }
 import ./swings { turning_points }
 
@@ -35,9 +36,9 @@ spec fn is_halfway(middle: Sample, swing: [Sample]) -> Bool {
 }
 
 spec fn is_on_step(middle: Sample, from: Sample, to: Sample) -> Bool {
-  min(from.time, to.time) <= middle.time <= max(from.time, to.time)
-    and min(from.angle, to.angle) <= middle.angle <= max(from.angle, to.angle)
-    and min(from.radius, to.radius) <= middle.radius <= max(from.radius, to.radius)
+  is_between(middle.time, from.time, to.time)
+    and is_between(middle.angle, from.angle, to.angle)
+    and is_between(middle.radius, from.radius, to.radius)
 }
 
 pub fn find_waves(stroke: Stroke) -> List<Wave> {

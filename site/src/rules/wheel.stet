@@ -50,6 +50,9 @@ pub fn Wheel.coast(edit self, ms: StepMs) {
   // The plate is seen to turn forward, and at no more than the speed that it had.
   claim @speed * ms / 1000 <= (@angle - old @angle).floor_mod(turn) <= old @speed * ms / 1000
 
+  // It makes under half a turn in a frame, or a stroke couldn't tell which way it had gone.
+  claim 2 * (@angle - old @angle).floor_mod(turn) < turn
+
   loss = ((@speed + bearing_drag) * ms).ceil_div(coasting_ms)
   slower = max(@speed - loss, 0)
   @angle = (@angle + (@speed + slower) / 2 * ms / 1000) % turn

@@ -58,5 +58,6 @@ table reason(miss: Miss, was_turning: Bool) -> Str {
   :too_crowded   | _     => "Those waves are too crowded for a border. Give the wheel a kick."
   :too_sparse    | _     => "The wheel is too fast for waves that slow. Brake, or wiggle faster."
   :circling      | _     => "Those circles went round the center. For a border of loops, circle to one side of it."
+  :slipped_round | _     => "One wave slipped round the center, which spoils the count. Keep to one side of it."
   :wheel_unknown | _     => "That daisy was saved without the wheel's turns. For a border, trail it again."
 }

@@ -1,6 +1,6 @@
 // A closed border, which is one wave repeated a whole number of times round the plate.
 import json { Json }
-import ./circling { circles_center }
+import ./circling { circles_center, slips_round }
 import ./daisy { Daisy, find_daisy }
 import ./polar { Spot, reach, turn }
 import ./rhythm { Miss, Pace, WaveCount, angle_in, measure, meets_limits, ms_in, would_go_round }
@@ -67,7 +67,7 @@ pub spec fn has_rhythm(stroke: Stroke) -> Bool {
 pub spec fn earns_offer(stroke: Stroke) -> Bool {
   waves = find_waves(stroke)
   is_countable = if find_daisy(stroke) is none {
-    not circles_center(stroke, waves)
+    not circles_center(stroke, waves) and not slips_round(stroke, waves)
   } else {
     stroke.wheel_angles.size > 0
   }
@@ -94,6 +94,7 @@ pub fn offer_for(stroke: Stroke) -> Offer {
   // A short wiggle in a long line isn't the rhythm of that line, and no rhythm takes no time.
   ms = waves.sum(wave => wave.duration())
   if ms == 0 or 2 * ms < stroke.duration() { fail Miss.unsteady }
+  if daisy is none and slips_round(stroke, waves) { fail Miss.slipped_round }
 
   motif = if daisy is some(found) { average_petal(found) } else { average_wave(stroke, waves) }
   Offer { border: Border { waves: pace.nearest(), start: waves[0].start.angle, motif }, pace }

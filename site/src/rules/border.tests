@@ -1,7 +1,7 @@
 import math { pi, tau }
 import random
 import ./gesture { Gesture, kicked_wheel }
-import ./hands { trail, verdict }
+import ./hands { trail, turns_by_calculus, verdict }
 import ./stroke { Sample }
 
 const petals = Gesture { duration_ms: 4_400, radius: 0.7, depth: 0.06, wave_ms: 400, wobble: 1.0 }
@@ -198,4 +198,31 @@ test "going round with one or two waves is circling, and with three isn't" (kick
 test "a straight wiggle that just overshoots the center hasn't gone round it" {
   below = each(0.001, -0.001, 0.0)
   expect verdict(trail(1, 500, 4_500, p => (0.195 + 0.2 * p.sin(), below))) == "Even to 9"
+}
+
+// Nine waves that overshoot the center below it, except that the fourth comes back above it.
+fn slipping(radius: F64) -> Stroke {
+  trail(1, 500, 4_500, p => {
+    (radius + 0.2 * p.sin(), if 15.0 < p < 20.0 { -0.03 * p.cos() } else { 0.03 })
+  })
+}
+
+test "one slip round the center isn't counted as a turn of the plate" {
+  expect verdict(slipping(0.21)) == "Even to 9"
+  expect verdict(slipping(0.19))
+    == "Left as drawn: One wave slipped round the center, which spoils the count. Keep to one side of it."
+}
+
+test "a hand that hovers by the center gets the wheel's count or none" (seed: u16, kicks: Kicks) {
+  var rng = random.new(seed)
+  (middle, wander, start) = (0.18 + 0.04 * rng.float(), 0.05 * rng.float(), tau * rng.float())
+  stroke = trail(kicks, 500, 4_500, p => {
+    (middle + 0.2 * p.sin() + 0.01 * (p / 3.0 + start).sin(), wander * (p / 1.3 + start).sin())
+  })
+
+  offer = offer_for(stroke) catch _ { return }
+
+  // The hand's own wandering adds or takes away less than a tenth of a turn.
+  turns = turns_by_calculus(kicks, 4_500)
+  expect 9.0 / (turns + 0.1) - 0.5 <= F64(offer.border.waves) <= 9.0 / (turns - 0.1) + 0.5
 }

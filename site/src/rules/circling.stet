@@ -12,6 +12,12 @@ pub fn circles_center(stroke: Stroke, waves: [Wave]) -> Bool {
   2 * max(waves.size, 2) * turn < 5 * round
 }
 
+// Whether any one wave took the hand over halfway round. That would be counted as a turn of the
+// plate, and a hand that made nine waves a turn would be offered four.
+pub fn slips_round(stroke: Stroke, waves: [Wave]) -> Bool {
+  hand_sweeps(stroke, waves).any(sweep => 2 * sweep.abs() > turn)
+}
+
 fn hand_sweeps(stroke: Stroke, waves: [Wave]) -> List<Int> {
   if not stroke.knows_wheel() { return waves.map(beyond_any_wheel) }
   waves.map(wave => stroke.hand_at(wave.end.time).angle - stroke.hand_at(wave.start.time).angle)

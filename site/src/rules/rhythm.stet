@@ -17,6 +17,7 @@ pub type Miss =
   | too_crowded
   | too_sparse
   | circling
+  | slipped_round
   | wheel_unknown
 
 // The hand made this many waves while it went `sweep` round the plate.

@@ -81,6 +81,9 @@ pub fn offer_for(stroke: Stroke) -> Offer {
   claim if succeeds { is_nearest(result.border.waves, stroke) }
   claim if succeeds { result.border.waves == result.pace.nearest() }
 
+  // A daisy is counted by the wheel's turns, so it needs some.
+  claim if find_daisy(stroke) is not none and stroke.is_on_still_wheel() { fails }
+
   // A daisy's petals meet at the very center.
   claim if succeeds and find_daisy(stroke) is not none { result.border.spot(0).radius == 0 }
 

@@ -3,7 +3,7 @@
 import ./polar { Point, Radius, plate_radius, radians, turn, unwind }
 import ./stroke { Sample, Stroke }
 import ./swings { turning_points }
-import ./waves { Wave }
+import ./waves { Wave, join_up }
 
 const middle = plate_radius / 10
 
@@ -15,13 +15,56 @@ pub data Daisy { folded: Stroke, petals: List<Wave> }
 // When a swing came nearest to the center, and how near.
 data Pass { time: Int, radius: Radius }
 
+// Each swing ends over a quarter turn from where it began, whichever way round that's measured.
+spec fn crosses_over(stroke: Stroke, from: Int, to: Int) -> Bool {
+  turn < 4 * (stroke.hand_angle(to) - stroke.hand_angle(from)).floor_mod(turn) < 3 * turn
+}
+
+// Only the wheel changes the folded stroke's angle.
+spec fn follows_wheel(folded: Stroke, stroke: Stroke) -> Bool {
+  folded.samples.size == stroke.samples.size and every i, sample in folded.samples {
+    sample.time == stroke.samples[i].time
+      and sample.radius == stroke.samples[i].radius
+      and sample.angle - folded.samples[0].angle == stroke.wheel_angle(i) - stroke.wheel_angle(0)
+  }
+}
+
+// There's a petal for every tip, but perhaps for the first and the last. They join in the middle.
+spec fn are_petals(petals: [Wave], folded: Stroke, tips: Int) -> Bool {
+  tips - 2 <= petals.size <= tips
+    and join_up(petals)
+    and (every petal in petals { petal.start.radius <= 1_000 and petal.end.radius <= 1_000 })
+    and every i in 1..petals.size {
+      petals[i].start.angle == folded.at(petals[i].start.time).angle
+    }
+}
+
+spec fn has_one_angle(stroke: Stroke) -> Bool {
+  every sample in stroke.samples { sample.angle == stroke.samples[0].angle }
+}
+
 pub fn find_daisy(stroke: Stroke) -> Daisy? {
-  tips = turning_points(stroke.samples)
-    .filter(i => stroke.samples[i].radius > stroke.samples[i - 1].radius)
+  spec found = find_tips(stroke.samples)
+  claim if result is some(daisy) {
+    found.size >= 2
+      and (every i in 1..found.size { crosses_over(stroke, found[i - 1], found[i]) })
+      and follows_wheel(daisy.folded, stroke)
+      and are_petals(daisy.petals, daisy.folded, found.size)
+  }
+
+  // On a still wheel, no petal gets anywhere round the plate, whatever the hand does.
+  claim if result is some(daisy) and stroke.is_on_still_wheel() {
+    every petal in daisy.petals { petal.end.angle == petal.start.angle }
+  }
+
+  tips = find_tips(stroke.samples)
   if tips.size < 2 { return none }
 
   var passes = List<Pass>()
   for i in 1..tips.size {
+    invariant passes.size == i - 1 and every pass in passes { pass.radius <= middle }
+    invariant every k in 1..i { crosses_over(stroke, tips[k - 1], tips[k]) }
+
     passes.push(try pass_through(stroke.in_room(tips[i - 1], tips[i])))
   }
 
@@ -32,8 +75,18 @@ pub fn find_daisy(stroke: Stroke) -> Daisy? {
   Daisy { petals: whole_petals(folded, hand, tips, passes), folded }
 }
 
+// The positions of the crests.
+fn find_tips(samples: [Sample]) -> List<Int> {
+  turning_points(samples).filter(i => samples[i].radius > samples[i - 1].radius)
+}
+
 // It's none unless this swing, from one tip to the next, goes through the middle to the other side.
 fn pass_through(swing: [Sample]) -> Pass? {
+  claim if result is some(pass) {
+    pass.radius <= middle
+      and turn < 4 * (swing[swing.size - 1].angle - swing[0].angle).floor_mod(turn) < 3 * turn
+  }
+
   apart = unwind(swing[swing.size - 1].angle - swing[0].angle, 0)
   if apart.abs() <= turn / 4 { return none }
 
@@ -68,10 +121,30 @@ fn time_between(from: Sample, to: Sample, part: F64) -> Int {
 
 // Petals join at the passes. The first and the last may have been cut short, and are then left out.
 fn whole_petals(folded: Stroke, hand: [Sample], tips: [Int], passes: [Pass]) -> List<Wave> {
+  proved require tips.size >= 2 and passes.size == tips.size - 1
+  proved require every pass in passes { pass.radius <= middle }
+
+  claim are_petals(result, folded, tips.size)
+  claim if has_one_angle(folded) {
+    every petal in result { petal.end.angle == petal.start.angle }
+  }
+
   joins =
     passes.map(it => Sample { time: it.time, angle: folded.at(it.time).angle, radius: it.radius })
   var petals = List<Wave>()
   for i, tip in tips {
+    invariant i - 2 <= petals.size <= i and (i == tips.size or petals.size >= i - 1)
+    invariant if petals.last() is some(petal) and i < tips.size { petal.end == joins[i - 1] }
+    invariant join_up(petals)
+    invariant every petal in petals { petal.start.radius <= middle and petal.end.radius <= middle }
+    invariant every k in 1..petals.size {
+      petals[k].start.angle == folded.at(petals[k].start.time).angle
+    }
+
+    invariant if has_one_angle(folded) {
+      every petal in petals { petal.end.angle == petal.start.angle }
+    }
+
     from = if i > 0 { some(joins[i - 1]) } else { loose_end(folded, hand, tip, joins[i]) }
     to = if i < joins.size { some(joins[i]) } else { loose_end(folded, hand, tip, joins[i - 1]) }
     if from is some(start) and to is some(end) {
@@ -85,6 +158,11 @@ fn whole_petals(folded: Stroke, hand: [Sample], tips: [Int], passes: [Pass]) -> 
 // A stroke may begin or end anywhere in the middle, and linger there. So that end of a petal is
 // taken to be as far inside the middle, in time and in angle, as the end that joins another petal.
 fn loose_end(folded: Stroke, hand: [Sample], tip: Int, join: Sample) -> Sample? {
+  claim if result is some(end) { end.radius == join.radius }
+  claim if result is some(end) and has_one_angle(folded) {
+    end.angle + join.angle == 2 * folded.samples[0].angle
+  }
+
   left = try time_at_middle(hand[..=tip].reversed())
   returned = try time_at_middle(hand[tip..])
   Sample {

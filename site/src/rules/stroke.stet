@@ -34,6 +34,10 @@ pub spec fn Stroke.hand_angle(self, i: Int) -> Int {
   (@samples.get(i)?.angle else 0) - @wheel_angle(i)
 }
 
+pub spec fn Stroke.is_on_still_wheel(self) -> Bool {
+  every angle in @wheel_angles { angle == @wheel_angles[0] }
+}
+
 // The newest slip is on the part of the plate that's under the nozzle.
 spec fn Stroke.ends_under(self, nozzle: Spot, wheel: Wheel) -> Bool {
   last = @samples.size - 1

@@ -42,10 +42,11 @@ spec fn is_on_step(middle: Sample, from: Sample, to: Sample) -> Bool {
 }
 
 pub fn find_waves(stroke: Stroke) -> List<Wave> {
+  claim join_up(result)
   claim if find_daisy(stroke) is some(daisy) {
     result == daisy.petals
   } else {
-    are_wiggles(result, stroke.samples, turning_points(stroke.samples)) and join_up(result)
+    are_wiggles(result, stroke.samples, turning_points(stroke.samples))
   }
 
   waves_of(stroke, find_daisy(stroke))

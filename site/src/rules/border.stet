@@ -4,7 +4,7 @@ import ./circling { circles_center, slips_round }
 import ./daisy { Daisy, find_daisy }
 import ./polar { Spot, reach, turn }
 import ./rhythm { Miss, Pace, WaveCount, angle_in, measure, meets_limits, ms_in, would_go_round }
-import ./stroke { Stroke }
+import ./stroke { Sample, Stroke }
 import ./waves { Wave, find_waves, waves_of }
 
 pub const steps_per_wave = 32
@@ -27,7 +27,11 @@ pub proof fn has_no_seam(border: Border, step: i32) {
   spec here = border.spot(step)
   spec next_time_round = border.spot(Int(step) + border.steps())
   claim next_time_round.angle == here.angle + turn and next_time_round.radius == here.radius
-  claim border.spot(Int(step) + steps_per_wave).radius == here.radius
+
+  // The waves are alike, and evenly spaced to within a millionth of a turn.
+  spec next_wave = border.spot(Int(step) + steps_per_wave)
+  claim next_wave.radius == here.radius
+  claim 0 <= next_wave.angle - here.angle - turn / border.waves <= 1
 
   proof adds_one_turn(step, border.steps())
 }
@@ -40,6 +44,7 @@ proof fn adds_one_turn(step: Int, steps: Int) {
 // The line to draw, which ends where it began.
 pub fn Border.outline(self) -> List<Spot> {
   claim result.size == @waves * steps_per_wave + 1
+  claim every step, spot in result { spot == @spot(step) }
   claim result[result.size - 1].angle == result[0].angle + turn
   claim result[result.size - 1].radius == result[0].radius
 
@@ -80,12 +85,25 @@ pub fn offer_for(stroke: Stroke) -> Offer {
   claim succeeds == earns_offer(stroke)
   claim if succeeds { is_nearest(result.border.waves, stroke) }
   claim if succeeds { result.border.waves == result.pace.nearest() }
+  claim if succeeds { result.pace.waves == find_waves(stroke).size }
+  claim if succeeds { result.pace.sweep == find_waves(stroke).sum(angle_in).abs() }
 
   // A daisy is counted by the wheel's turns, so it needs some.
   claim if find_daisy(stroke) is not none and stroke.is_on_still_wheel() { fails }
 
-  // A daisy's petals meet at the very center.
-  claim if succeeds and find_daisy(stroke) is not none { result.border.spot(0).radius == 0 }
+  // No wave jumps to the next. Petals meet at the very center, and any other wave would come back
+  // to its first spot if it went on for one more step.
+  claim if succeeds and find_daisy(stroke) is not none {
+    result.border.spot(-1).radius == 0 and result.border.spot(0).radius == 0
+  }
+
+  claim if succeeds and find_daisy(stroke) is none {
+    every step in 0..=steps_per_wave {
+      if average_spot(stroke, pin_to_path(stroke, find_waves(stroke)), step) returns spot {
+        result.border.motif[step % steps_per_wave] == spot
+      }
+    }
+  }
 
   daisy = find_daisy(stroke)
   if daisy is not none and not stroke.knows_wheel() { fail Miss.wheel_unknown }
@@ -99,7 +117,12 @@ pub fn offer_for(stroke: Stroke) -> Offer {
   if ms == 0 or 2 * ms < stroke.duration() { fail Miss.unsteady }
   if daisy is none and slips_round(stroke, waves) { fail Miss.slipped_round }
 
-  motif = if daisy is some(found) { average_petal(found) } else { average_wave(stroke, waves) }
+  motif = if daisy is some(found) {
+    average_petal(found)
+  } else {
+    average_wave(stroke, pin_to_path(stroke, waves))
+  }
+
   Offer { border: Border { waves: pace.nearest(), start: waves[0].start.angle, motif }, pace }
 }
 
@@ -117,14 +140,52 @@ fn average_petal(daisy: Daisy) -> List<Spot> {
   })
 }
 
+// A wave's times are rounded, and a quick hand goes some way in a millisecond. This moves its ends
+// to where the stroke is read at those times, so that the average closes exactly.
+fn pin_to_path(stroke: Stroke, waves: [Wave]) -> List<Wave> {
+  claim are_pinned(result, stroke)
+
+  waves.map(wave => Wave {
+    ..wave,
+    start: sample_at(stroke, wave.start.time),
+    end: sample_at(stroke, wave.end.time),
+  })
+}
+
+fn sample_at(stroke: Stroke, time: Int) -> Sample {
+  spot = stroke.at(time)
+  Sample { time, angle: spot.angle, radius: spot.radius }
+}
+
+spec fn are_pinned(waves: [Wave], stroke: Stroke) -> Bool {
+  every wave in waves {
+    wave.start.spot() == stroke.at(wave.start.time) and wave.end.spot() == stroke.at(wave.end.time)
+  }
+}
+
 // Averaging the hand's own waves keeps their character, be they round, pointed or looped.
 fn average_wave(stroke: Stroke, waves: [Wave]) -> List<Spot> {
+  claim result.size == steps_per_wave
+  claim if are_pinned(waves, stroke) {
+    every step in 0..=steps_per_wave {
+      if average_spot(stroke, waves, step) returns spot { result[step % steps_per_wave] == spot }
+    }
+  }
+
   List.filled_by(steps_per_wave, step => average_spot(stroke, waves, step))
 }
 
 fn average_spot(stroke: Stroke, waves: [Wave], step: Int) -> Spot {
+  spec is_join = are_pinned(waves, stroke) and (step == 0 or step == steps_per_wave)
+  claim if is_join { result.angle == 0 }
+  claim if is_join {
+    result.radius == (waves.sum(level_of) / waves.size).clamp(0, reach)
+  }
+
   var angles = 0, radii = 0
-  for wave in waves {
+  for i, wave in waves {
+    invariant if is_join { angles == 0 and radii == waves[..i].sum(level_of) }
+
     // A border runs clockwise, so a wave that went the other way is read backward.
     (from, to) = if wave.sweep() > 0 { (wave.start, wave.end) } else { (wave.end, wave.start) }
     spot = stroke.at(part_way(from.time, to.time, step))
@@ -136,5 +197,7 @@ fn average_spot(stroke: Stroke, waves: [Wave], step: Int) -> Spot {
 
   Spot { angle: angles / waves.size, radius: (radii / waves.size).clamp(0, reach) }
 }
+
+spec fn level_of(wave: Wave) -> Int { (wave.start.radius + wave.end.radius) / 2 }
 
 fn part_way(from: Int, to: Int, step: Int) -> Int { from + (to - from) * step / steps_per_wave }

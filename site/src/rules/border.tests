@@ -2,7 +2,6 @@ import math { pi, tau }
 import random
 import ./gesture { Gesture, kicked_wheel }
 import ./hands { trail, turns_by_calculus, verdict }
-import ./stroke { Sample }
 
 const petals = Gesture { duration_ms: 4_400, radius: 0.7, depth: 0.06, wave_ms: 400, wobble: 1.0 }
 
@@ -52,6 +51,43 @@ test "a drifting hand leaves no step between one wave and the next" {
   level = border_of(Gesture { ..petals, wobble: 0.0 })
   drifting = border_of(Gesture { ..petals, wobble: 0.0, radius: 0.5, drift: 0.3 })
   expect (join_step(drifting) - join_step(level)).abs() < 20
+}
+
+test "the averaged wave ends just where it began, even for a hand that jumps" {
+  stroke =
+    trail(1, 437, 2_400, p => (if p.sin() > 0.0 { 0.8 } else { 0.4 - 0.005 * p }, 0.0), frame_ms: 1)
+  waves = pin_to_path(stroke, find_waves(stroke))
+  expect average_spot(stroke, waves, steps_per_wave) == offer_for(stroke).border.motif[0]
+}
+
+test "the step from one wave to the next is like the steps on either side of it" (
+  seed: u16,
+  wave_ms: Tempo,
+  kicks: Kicks,
+) {
+  var rng = random.new(seed)
+  hand = Gesture {
+    duration_ms: 7 * wave_ms,
+    radius: 0.55,
+    drift: 0.4 * rng.float() - 0.2,
+    depth: 0.08 + 0.07 * rng.float(),
+    sway: 0.2 * rng.float() - 0.1,
+    wave_ms,
+    wobble: rng.float(),
+  }
+
+  border = offer_for(hand.trail(kicked_wheel(kicks), frame_ms: 4)).border
+  spots = List.filled_by(4, i => border.spot(i - 2))
+  expect is_smooth(spots.map(spot => spot.radius), wave_ms, 15)
+  expect is_smooth(spots.map(spot => spot.angle), wave_ms, 400)
+}
+
+// Whether the middle of three steps is the average of the other two, give or take the wave's own
+// bend. Every step is timed in whole milliseconds, so it may also be one of those too long.
+fn is_smooth(places: [Int], wave_ms: Int, bend: Int) -> Bool {
+  [a, b, c, d] = places else panic("three steps have four ends")
+  in_one_ms = (d - a).abs() * steps_per_wave / (3 * wave_ms)
+  ((c - b) - (b - a + d - c) / 2).abs() <= bend + in_one_ms
 }
 
 fn join_step(border: Border) -> Int { border.spot(0).radius - border.spot(-1).radius }

@@ -1,14 +1,16 @@
 // The page. rules/ has what is always true, state/ what changes, and paint/ and views/ what shows.
 import widgets/dialog
 import widgets/tooltips
+import ./rules/plate { Plate }
 import ./rules/samples
 import ./rules/wheel { Wheel }
 import ./state/collection
+import ./state/decoration
 import ./state/demonstration
 import ./state/keyboard
 import ./state/pointer
 import ./state/studio
-import ./views/coach { Coach }
+import ./views/coach { Choice, Coach }
 import ./views/kiln { Kiln }
 import ./views/lessons { Lessons, ShowMe }
 import ./views/pedals { Pedals }
@@ -32,6 +34,10 @@ claim never uses studio.kick except [
 claim never uses pointer.press except [WheelCanvas]
 claim never uses keyboard.run_shortcut except [Room]
 claim never uses demonstration.begin except [ShowMe]
+
+// A stroke is only evened by way of the offer's own button, or its key.
+claim never uses Plate.even_last except [decoration.accept_offer, samples.make_samples]
+claim never uses decoration.accept_offer except [Choice, keyboard.run_shortcut]
 
 view Page() {
   <Room>

@@ -2,7 +2,6 @@ import json
 import test_tabs { BrowserTab, css, open_tab, wait }
 import ./potter { fire, hold, is_cream, open_studio, speed, stop_wheel, wheel, wiggle }
 import ./rules/gesture { Gesture, kicked_wheel }
-import ./rules/plate { Plate }
 
 with test_tabs
 

@@ -20,6 +20,9 @@ pub var stroke: Stroke? = none
 pub var holder: Hand? = none
 pub live is_trailing = @stroke is not none
 
+// A stroke that skipped frames for want of a tip could lose a turn of the wheel.
+tested claim if @is_trailing { @tip is not none and @holder is not none }
+
 // A new stroke sets aside the offer on the last one.
 pub live offer = if @is_trailing { none } else { decoration.offer }
 

@@ -20,7 +20,7 @@ pub view Coach() {
   </section>
 }
 
-view Choice(offer: Offer, mark: Mark) {
+pub view Choice(offer: Offer, mark: Mark) {
   live tenths = offer.pace.tenths()
 
   <h2>"Close the border?"</h2>

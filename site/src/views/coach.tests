@@ -1,7 +1,7 @@
 import test_tabs { BrowserTab, TestColor, css, wait }
 import ../potter {
-  advice, colors_round, cream_round, follow, hold, is_cream, make_petals, open_studio, start_wiggle,
-  stop_wheel, wheel, wiggle,
+  advice, colors_round, cream_round, follow, hold, is_cream, make_petals, open_studio, point,
+  start_wiggle, stop_wheel, wheel, wiggle,
 }
 
 with test_tabs
@@ -92,12 +92,40 @@ test "an offer that's ignored leaves the stroke as drawn" {
   expect tab.name_of(wheel()) == "Cobalt plate with 2 freehand lines"
 }
 
+test "the E key leaves a stroke alone unless its offer is showing" {
+  set_time_limit(120s)
+  tab = open_studio()
+  make_petals(tab)
+  drawn = tab.stored(:local, "plate")
+  if each(true, false) {
+    tab.click("Keep as drawn")
+  } else {
+    point(tab, 0.3, 0.0)
+    tab.pointer_down()
+  }
+
+  tab.press("e")
+  expect drawn is not none and tab.stored(:local, "plate") == drawn
+}
+
+test "an offer that nobody answers is never taken" {
+  set_time_limit(120s)
+  tab = open_studio()
+  make_petals(tab)
+  stop_wheel(tab)
+  wait(24h)
+  expect tab.name_of(wheel()) == "Cobalt plate with 1 freehand line"
+  expect tab.is_visible("Even to 10")
+}
+
 test "a wiggle with no steady rhythm gets no offer" {
   set_time_limit(120s)
   tab = open_studio()
   tab.click("Kick")
   wiggle(tab, [100, 100, 100, 100, 500, 450, 100, 150, 600, 100, 100, 300])
   expect advice(tab)[0] == "Left as drawn" and advice(tab)[1].contains("no steady rhythm")
+  tab.press("e")
+  expect tab.name_of(wheel()) == "Cobalt plate with 1 freehand line"
 }
 
 test "a wiggle on a still wheel is told to kick" {

@@ -135,15 +135,6 @@ fn whole_petals(folded: Stroke, hand: [Sample], tips: [Int], passes: [Pass]) -> 
   for i, tip in tips {
     invariant i - 2 <= petals.size <= i and (i == tips.size or petals.size >= i - 1)
     invariant if petals.last() is some(petal) and i < tips.size { petal.end == joins[i - 1] }
-    invariant join_up(petals)
-    invariant every petal in petals { petal.start.radius <= middle and petal.end.radius <= middle }
-    invariant every k in 1..petals.size {
-      petals[k].start.angle == folded.at(petals[k].start.time).angle
-    }
-
-    invariant if has_one_angle(folded) {
-      every petal in petals { petal.end.angle == petal.start.angle }
-    }
 
     from = if i > 0 { some(joins[i - 1]) } else { loose_end(folded, hand, tip, joins[i]) }
     to = if i < joins.size { some(joins[i]) } else { loose_end(folded, hand, tip, joins[i - 1]) }

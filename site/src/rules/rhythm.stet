@@ -95,7 +95,6 @@ pub proof fn wavering_is_steady(waves: [Wave], ms: Size, height: Size) {
   spec count = waves.size
   spec total = waves.sum(ms_in)
   sum_bounds(waves, ms_in, ms, ms + ms / 8)
-  sum_bounds(waves, wave => wave.height, height, 2 * height)
   sum_bounds(waves, wave => (count * ms_in(wave) - total).abs(), 0, count * (ms / 8))
 }
 

@@ -201,6 +201,23 @@ fn round_the_plate(waves: F64, kicks: Int) -> Stroke {
   })
 }
 
+test "a hand that was already even gets a border along its own line, whichever way it went" {
+  way = each(1.0, -1.0)
+
+  // These waves lean, so they'd show it if they were read backward.
+  stroke = trail(0, 500, 4_000, p => {
+    radius = 0.6 + 0.1 * p.sin() + 0.03 * (2.0 * p).sin()
+    angle = 1.0 + way * p / 8.0 + 0.05 * p.cos()
+    (radius * angle.cos(), radius * angle.sin())
+  }, frame_ms: 2)
+
+  drawn = stroke.spots().map(spot => spot.point())
+  for spot in offer_for(stroke).border.outline() {
+    point = spot.point()
+    expect drawn.any(it => (it.x - point.x).hypot(it.y - point.y) < 0.004)
+  }
+}
+
 type AnyKicks = Int where 0 <= it <= 4
 
 // Six times round an oval, either way. Its middle is `offset` of its radii from the plate's center.
@@ -226,7 +243,7 @@ test "ovals are told to move aside just when they take in the center" (
 }
 
 test "going round with one or two waves is circling, and with three isn't" (kicks: AnyKicks) {
-  waves = each(1.0, 1.5, 2.0, 2.4, 2.6, 3.0, 8.0)
+  waves = each(1.0, 1.5, 2.0, 2.4, 2.49, 2.51, 2.6, 3.0, 8.0)
   stroke = round_the_plate(each(waves, -waves), kicks)
   expect (verdict(stroke) == told_of_circles) == (waves < 2.5)
 }

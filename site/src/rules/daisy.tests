@@ -71,6 +71,30 @@ test "every swing has to pass within a tenth of the center" {
   expect find_daisy(one_astray) is none
 }
 
+test "every swing has to end over a quarter turn from where it began" {
+  apart = each(0.24, 0.26, -0.24, -0.26)
+  stroke = trail(1, 740, 4_440, p => {
+    angle = if p.sin() > 0.0 { 0.0 } else { tau * apart }
+    (0.4 * p.sin().abs() * angle.cos(), 0.4 * p.sin().abs() * angle.sin())
+  })
+
+  expect (find_daisy(stroke) is none) == (apart.abs() < 0.25)
+}
+
+test "a petal counts even if the hand is out and back in two frames" {
+  expect offer_for(trail(1, 400, 2_400, p => (0.4 * p.sin(), 0.0), frame_ms: 100)).pace.waves == 12
+}
+
+test "the border's first petal lies along the hand's first" {
+  stroke = trail(1, 740, 4_440, p => (0.0, 0.4 * p.sin()), frame_ms: 1)
+  drawn = stroke.spots()[..=370].map(spot => spot.point())
+  for spot in offer_for(stroke).border.outline()[..32] {
+    // The wheel was quicker at first, so the hand's petal is a little wider.
+    point = spot.point()
+    expect drawn.any(it => (it.x - point.x).hypot(it.y - point.y) < 0.012)
+  }
+}
+
 test "a wiggle that nears the center and turns back isn't a daisy, however fast the wheel" {
   expect verdict(trail(1, 500, 4_500, p => (0.21 + 0.19 * p.sin(), 0.0))) == "Even to 9"
   expect find_daisy(trail(each(1..=4), 500, 4_500, p => (0.21 + 0.19 * p.sin(), 0.0))) is none

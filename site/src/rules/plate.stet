@@ -9,6 +9,9 @@ pub type Line = drawn(Stroke) | evened(Border)
 pub Line is Json
 
 pub fn Line.spots(self) -> List<Spot> {
+  claim if self is :drawn(stroke) { result == stroke.spots() }
+  claim if self is :evened(border) { result == border.outline() }
+
   match self {
     :drawn(stroke) => stroke.spots()
     :evened(border) => border.outline()

@@ -48,8 +48,16 @@ spec fn Stroke.ends_under(self, nozzle: Spot, wheel: Wheel) -> Bool {
 
 pub fn Stroke.first(self) -> Sample { @samples[0] }
 pub fn Stroke.last(self) -> Sample { @samples[@samples.size - 1] }
-pub fn Stroke.spots(self) -> List<Spot> { @samples.map(sample => sample.spot()) }
 pub fn Stroke.duration(self) -> Int { @last().time - @first().time }
+
+pub fn Stroke.spots(self) -> List<Spot> {
+  claim result.size == @samples.size
+  claim every i, spot in result {
+    spot.angle == @samples[i].angle and spot.radius == @samples[i].radius
+  }
+
+  @samples.map(sample => sample.spot())
+}
 
 // How far round the plate the stroke went. It's negative if the hand outran the wheel.
 pub fn Stroke.sweep(self) -> Int { @last().angle - @first().angle }

@@ -45,3 +45,9 @@ test "the hand's own path doesn't depend on the wheel" {
   expect turning.in_room(0, still.samples.size - 1) == still.samples
   for time in [-1, 0, 1_234, 4_000, 4_001] { expect turning.hand_at(time) == still.at(time) }
 }
+
+test "the bulb lasts for 30 seconds" {
+  duration_ms = each(29_990, 30_000)
+  ring = Gesture { duration_ms, radius: 0.5 }.trail(kicked_wheel(1), frame_ms: 10)
+  expect ring.is_spent() == (duration_ms == 30_000)
+}

@@ -85,10 +85,12 @@ test "a petal counts even if the hand is out and back in two frames" {
   expect offer_for(trail(1, 400, 2_400, p => (0.4 * p.sin(), 0.0), frame_ms: 100)).pace.waves == 12
 }
 
-test "the border's first petal lies along the hand's first" {
+test "the border's first petal lies along the hand's first, and doesn't lean" {
   stroke = trail(1, 740, 4_440, p => (0.0, 0.4 * p.sin()), frame_ms: 1)
   drawn = stroke.spots()[..=370].map(spot => spot.point())
-  for spot in offer_for(stroke).border.outline()[..32] {
+  border = offer_for(stroke).border
+  expect border.motif.all(spot => spot.angle.abs() < 300)
+  for spot in border.outline()[..32] {
     // The wheel was quicker at first, so the hand's petal is a little wider.
     point = spot.point()
     expect drawn.any(it => (it.x - point.x).hypot(it.y - point.y) < 0.012)

@@ -114,8 +114,13 @@ pub fn offer_for(stroke: Stroke) -> Offer {
 
   // A short wiggle in a long line isn't the rhythm of that line, and no rhythm takes no time.
   ms = waves.sum(wave => wave.duration())
+  prove ms == waves.sum(ms_in) and ms >= 0
   if ms == 0 or 2 * ms < stroke.duration() { fail Miss.unsteady }
   if daisy is none and slips_round(stroke, waves) { fail Miss.slipped_round }
+
+  // These two steps only keep the proof quick.
+  prove has_rhythm(stroke)
+  prove earns_offer(stroke)
 
   motif = if daisy is some(found) {
     average_petal(found)

@@ -31,6 +31,8 @@ pub spec fn is_between(value: Int, one: Int, other: Int) -> Bool {
 
 // The spot that's `part` out of `whole` of the way to another.
 pub fn Spot.toward(self, other: Spot, part: Int, whole: Int) -> Spot {
+  claim if part == 0 { result == self }
+  claim if part == whole { result == other }
   claim if 0 <= part <= whole {
     is_between(result.angle, @angle, other.angle)
       and is_between(result.radius, @radius, other.radius)

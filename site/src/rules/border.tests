@@ -279,3 +279,20 @@ test "a hand that hovers by the center gets the wheel's count or none" (seed: u1
   turns = turns_by_calculus(kicks, 4_500)
   expect 9.0 / (turns + 0.1) - 0.5 <= F64(offer.border.waves) <= 9.0 / (turns - 0.1) + 0.5
 }
+
+const told_of_sides = "Left as drawn: Those swings went from side to side. "
+  + "For a border, wiggle toward the rim and back."
+
+// The hand passes its nearest point to the center twice in each wiggle. This makes four loops.
+test "four wiggles a turn from side to side aren't evened to eight" {
+  expect verdict(trail(2, 500, 2_200, p => (0.2 * p.sin(), 0.5))) == told_of_sides
+}
+
+test "circles round the center that turn back after each lap are left as drawn" {
+  stroke = trail(3, 1_400, 11_200, p => {
+    angle = pi + (p % (2.0 * tau) - tau).abs()
+    (0.1 + 0.3 * angle.cos(), 0.3 * angle.sin())
+  })
+
+  expect verdict(stroke) == told_of_sides
+}

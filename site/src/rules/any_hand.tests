@@ -81,6 +81,36 @@ test "a daisy is counted by the wheel's turns alone, even if the hand turns it" 
   expect_count(stroke, 2 * session.beats, session.wheel_turns(0.0, F64(session.beats)))
 }
 
+test "a straight wiggle that misses the middle is never counted as more than it was" (
+  session: Session,
+) {
+  var rng = random.new(Int(session.seed) + 1)
+  (start, miss, length) = (rng.float(), 0.11 + 0.5 * rng.float(), 0.05 + 0.35 * rng.float())
+  (nearest, along) = (toward(start, miss), toward(start + 0.25, length))
+
+  // At 0 it goes from side to side, and from 1 on it keeps to one side of the nearest point.
+  offset = each(0.0, 0.3 * rng.float(), 1.5 * rng.float())
+  stroke = session.record(beats => {
+    part = offset + (tau * beats).sin()
+    Point { x: nearest.x + part * along.x, y: nearest.y + part * along.y }
+  })
+
+  offer = plate_with(stroke).offer() else return
+  expect session.beats - 2 <= offer.pace.waves <= session.beats
+}
+
+test "circles round the center get no offer, however often they turn back" (session: Session) {
+  var rng = random.new(Int(session.seed) + 1)
+  (offset, radius) = (0.03 + 0.15 * rng.float(), 0.25 + 0.2 * rng.float())
+  (start, laps) = (each(0.0, 0.5, rng.float()), each(1.0, 1.0 + 2.0 * rng.float()))
+  stroke = session.record(beats => {
+    place = toward(start + (beats % (2.0 * laps) - laps).abs(), radius)
+    Point { ..place, x: offset + place.x }
+  })
+
+  expect plate_with(stroke).offer() is none
+}
+
 // These make corners at the center, on the edge of the middle, at the rim and beyond it.
 type Place = Int where 0 <= it <= 8
 const places = [0.0, 0.01, -0.01, 0.1, -0.1, 0.4, -0.4, 0.96, -1.2]

@@ -59,5 +59,6 @@ table reason(miss: Miss, was_turning: Bool) -> Str {
   :too_sparse    | _     => "The wheel is too fast for waves that slow. Brake, or wiggle faster."
   :circling      | _     => "Those circles went round the center. For a border of loops, circle to one side of it."
   :slipped_round | _     => "One wave slipped round the center, which spoils the count. Keep to one side of it."
+  :side_to_side  | _     => "Those swings went from side to side. For a border, wiggle toward the rim and back."
   :wheel_unknown | _     => "That daisy was saved without the wheel's turns. For a border, trail it again."
 }

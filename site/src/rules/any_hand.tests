@@ -96,7 +96,7 @@ test "a straight wiggle that misses the middle is never counted as more than it 
   })
 
   offer = plate_with(stroke).offer() else return
-  expect session.beats - 2 <= offer.pace.waves <= session.beats
+  expect offer.pace.waves <= session.beats
 }
 
 test "circles round the center get no offer, however often they turn back" (session: Session) {

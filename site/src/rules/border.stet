@@ -1,6 +1,6 @@
 // A closed border, which is one wave repeated a whole number of times round the plate.
 import json { Json }
-import ./circling { circles_center, slips_round }
+import ./circling { circles_center, goes_side_to_side, slips_round }
 import ./daisy { Daisy, find_daisy }
 import ./polar { Spot, reach, turn }
 import ./rhythm { Miss, Pace, WaveCount, angle_in, measure, meets_limits, ms_in, would_go_round }
@@ -72,7 +72,9 @@ pub spec fn has_rhythm(stroke: Stroke) -> Bool {
 pub spec fn earns_offer(stroke: Stroke) -> Bool {
   waves = find_waves(stroke)
   is_countable = if find_daisy(stroke) is none {
-    not circles_center(stroke, waves) and not slips_round(stroke, waves)
+    not circles_center(stroke, waves)
+      and not slips_round(stroke, waves)
+      and not goes_side_to_side(stroke, waves)
   } else {
     stroke.wheel_angles.size > 0
   }
@@ -117,6 +119,7 @@ pub fn offer_for(stroke: Stroke) -> Offer {
   prove ms == waves.sum(ms_in) and ms >= 0
   if ms == 0 or 2 * ms < stroke.duration() { fail Miss.unsteady }
   if daisy is none and slips_round(stroke, waves) { fail Miss.slipped_round }
+  if daisy is none and goes_side_to_side(stroke, waves) { fail Miss.side_to_side }
 
   // These two steps only keep the proof quick.
   prove has_rhythm(stroke)

@@ -296,3 +296,14 @@ test "circles round the center that turn back after each lap are left as drawn" 
 
   expect verdict(stroke) == told_of_sides
 }
+
+// The hand is 0.5 out at the middle of each swing, and has gone 1.41 sways along since the last.
+test "a wiggle may wander to and fro, as long as its waves are higher than that" {
+  sway = each(0.13, 0.15)
+  stroke = trail(2, 500, 4_500, p => {
+    (radius, angle) = (0.5 + 0.1 * p.sin(), sway / 0.5 * (p / 2.0 + pi / 4.0).sin())
+    (radius * angle.cos(), radius * angle.sin())
+  })
+
+  expect verdict(stroke) == if 1.41 * sway < 0.2 { "Even to 4" } else { told_of_sides }
+}

@@ -1,4 +1,5 @@
-// Tells when it was the hand, and not the wheel, that carried each wave round the center.
+// Tells when the hand's own way round the center would spoil the count of its waves.
+import math { tau }
 import ./polar { turn }
 import ./stroke { Stroke }
 import ./waves { Wave, join_up }
@@ -57,6 +58,33 @@ pub fn slips_round(stroke: Stroke, waves: [Wave]) -> Bool {
   claim if stroke.knows_wheel() and keeps_to_one_side(stroke) { not result }
 
   hand_sweeps(stroke, waves).any(sweep => 2 * sweep.abs() > turn)
+}
+
+// Whether the waves take the hand to and fro by turns, each of them farther than it is high. That
+// hand makes two waves with every wiggle, and their average is like neither of them.
+pub fn goes_side_to_side(stroke: Stroke, waves: [Wave]) -> Bool {
+  // A hand that stays on one spoke, or goes steadily along, is never taken for that.
+  claim if result and stroke.knows_wheel() {
+    every i in 1..waves.size {
+      hand_travel(stroke, waves[i - 1], waves[i - 1]).sign()
+        != hand_travel(stroke, waves[i], waves[i]).sign()
+    }
+  }
+
+  sweeps = hand_sweeps(stroke, waves)
+  for i, wave in waves {
+    invariant every k in 1..i { sweeps[k - 1].sign() != sweeps[k].sign() }
+
+    if i > 0 and sweeps[i - 1].sign() == sweeps[i].sign() { return false }
+    if arc_length(wave, sweeps[i]) <= F64(wave.height) { return false }
+  }
+
+  true
+}
+
+// How far it is through this angle, along the middle of a wave.
+fn arc_length(wave: Wave, angle: Int) -> F64 {
+  F64(wave.start.radius + wave.end.radius) / 2.0 * tau * F64(angle.abs()) / F64(turn)
 }
 
 fn hand_sweeps(stroke: Stroke, waves: [Wave]) -> List<Int> {

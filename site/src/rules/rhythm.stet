@@ -18,6 +18,7 @@ pub type Miss =
   | too_sparse
   | circling
   | slipped_round
+  | side_to_side
   | wheel_unknown
 
 // The hand made this many waves while it went `sweep` round the plate.

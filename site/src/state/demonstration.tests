@@ -25,3 +25,15 @@ test "a press on the plate doesn't spoil a demonstration" {
   expect tab.name_of(wheel()) == "Cobalt plate with 1 freehand line"
   expect advice(tab)[0] == "Close the border?"
 }
+
+test "Undo in the middle of a demonstration takes that back, and not the potter's own line" {
+  set_time_limit(120s)
+  tab = open_studio()
+  hold(tab, 0.3, 0.0)
+  own = tab.stored(:local, "plate")
+  tab.click("Show me")
+  wait(1s)
+  tab.click("Undo")
+  wait(4s)
+  expect own is not none and tab.stored(:local, "plate") == own
+}

@@ -39,6 +39,9 @@ claim never uses demonstration.begin except [ShowMe]
 claim never uses Plate.even_last except [decoration.accept_offer, samples.make_samples]
 claim never uses decoration.accept_offer except [Choice, keyboard.run_shortcut]
 
+// A stroke that landed after an Undo would leave no way to redo what that took back.
+claim before decoration.step_back() { studio.finish_stroke called }
+
 view Page() {
   <Room>
     <div class="studio">

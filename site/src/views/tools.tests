@@ -1,5 +1,5 @@
 import test_tabs { wait }
-import ../potter { color, cream_round, hold, is_cream, make_petals, open_studio, wheel }
+import ../potter { color, cream_round, hold, is_cream, make_petals, open_studio, point, wheel }
 
 with test_tabs
 
@@ -45,4 +45,25 @@ test "undoing a border while it slides into place brings back the stroke and the
   wait(2s)
   expect tab.name_of(wheel()) == "Cobalt plate with 1 freehand line"
   expect tab.is_visible("Even to 10")
+}
+
+test "Undo takes back a stroke that's still being trailed, and Redo returns it" {
+  set_time_limit(120s)
+  tab = open_studio()
+  hold(tab, 0.3, 0.0)
+  if each(true, false) {
+    point(tab, -0.3, 0.0)
+    tab.pointer_down()
+    tab.press("ctrl+z")
+    tab.pointer_up()
+  } else {
+    tab.focus(wheel())
+    tab.key_down("space")
+    tab.press("ctrl+z")
+    tab.key_up("space")
+  }
+
+  expect tab.name_of(wheel()) == "Cobalt plate with 1 freehand line" and is_cream(tab, 0.3, 0.0)
+  tab.click("Redo")
+  expect tab.name_of(wheel()) == "Cobalt plate with 2 freehand lines"
 }

@@ -31,6 +31,9 @@ test "Undo in the middle of a demonstration takes that back, and not the potter'
   tab = open_studio()
   hold(tab, 0.3, 0.0)
   own = tab.stored(:local, "plate")
+
+  // After a reload, there's nothing else to undo.
+  if each(false, true) { tab.reload() }
   tab.click("Show me")
   wait(1s)
   tab.click("Undo")

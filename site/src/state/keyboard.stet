@@ -32,7 +32,7 @@ pub fn run_shortcut(event: KeyEvent) {
     :kick => if not event.repeat { studio.kick() }
     :brake => studio.brake()
     :even => if studio.offer is not none { decoration.accept_offer() }
-    :undo => decoration.step_back()
+    :undo => studio.undo()
     :redo => decoration.step_forward()
   }
 }

@@ -26,6 +26,8 @@ tested claim if @is_trailing { @tip is not none and @holder is not none }
 // A new stroke sets aside the offer on the last one.
 pub live offer = if @is_trailing { none } else { decoration.offer }
 
+pub live can_undo = @is_trailing or decoration.can_undo
+
 pub fn kick() { @wheel.kick() }
 pub fn brake() { @wheel.brake() }
 
@@ -59,6 +61,12 @@ pub fn finish_stroke() {
   @holder = none
   finished = @stroke.take() else return
   decoration.add(finished, @slip, @nozzle)
+}
+
+// A stroke that's under way is the newest step.
+pub fn undo() {
+  finish_stroke()
+  decoration.step_back()
 }
 
 // A button or a key that's let go in another window is never reported.

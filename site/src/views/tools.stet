@@ -47,7 +47,7 @@ pub view Tools() {
 
 view SecondThoughts() {
   <div class="row">
-    <button class="small" disabled={not decoration.can_undo} on.click={decoration.step_back()}>
+    <button class="small" disabled={not studio.can_undo} on.click={studio.undo()}>
       <Icon name={icons.undo_2}/>
       "Undo"
     </button>

@@ -39,3 +39,20 @@ test "Undo brings a fired design back to try in another glaze, and the newest co
   expect shelved(tab) == ["Plate 2", "Plate 1"]
   expect color_on_shelf(tab, 1, 0.0).b < 130 and color_on_shelf(tab, 2, 0.0).b > 190
 }
+
+test "a design stays on the wheel if the shelf has no room to save it" {
+  set_time_limit(120s)
+  tab = open_studio()
+  hold(tab, 0.3, 0.0)
+  tab.set_storage_full(true)
+  tab.click("Fire the plate")
+  wait(1s)
+  tab.press("escape")
+
+  // A browser with no room for the shelf may still save the plate that's on the wheel.
+  tab.set_storage_full(false)
+  tab.click("Iron plate")
+  tab.reload()
+  wait(1s)
+  expect shelved(tab) == [] and tab.name_of(wheel()) == "Iron plate with 1 freehand line"
+}

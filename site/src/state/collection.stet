@@ -32,6 +32,9 @@ pub fn choose_glaze(chosen: Glaze) { @glaze = chosen }
 
 // The wheel is cleared by a wipe, so that Undo brings the design back to try under another glaze.
 pub fn fire() {
+  // A design leaves the wheel only once the shelf has it safe.
+  claim before decoration.wipe() { @records.is_saved }
+
   if not @can_fire { return }
   studio.finish_stroke()
   number = (@records.all.map((_, fired) => fired.number).max() else 0) + 1

@@ -31,17 +31,22 @@ pub fn is_own(id: Str) -> Bool { @records.all.has(id) }
 pub fn choose_glaze(chosen: Glaze) { @glaze = chosen }
 
 // The wheel is cleared by a wipe, so that Undo brings the design back to try under another glaze.
-pub fn fire() {
+pub action fire() {
+  restart if running
+
   // A design leaves the wheel only once the shelf has it safe.
   claim before decoration.wipe() { @records.is_saved }
 
   if not @can_fire { return }
   studio.finish_stroke()
   number = (@records.all.map((_, fired) => fired.number).max() else 0) + 1
-  id = page.uuid()
-  @records.set(id, Piece { number, glaze: @glaze, plate: decoration.plate })
-  decoration.wipe()
+  (id, design) = (page.uuid(), decoration.plate)
+  @records.set(id, Piece { number, glaze: @glaze, plate: design })
   @viewing = Viewing { id, is_from_kiln: true }
+  await until @records.is_saved
+
+  // Anything may have happened in the meantime.
+  if @records.is_saved and decoration.plate == design { decoration.wipe() }
 }
 
 pub fn take_down(id: Str) { @viewing = Viewing { id, is_from_kiln: false } }

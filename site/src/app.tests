@@ -93,6 +93,22 @@ test "a line that another tab has replaced is painted afresh" {
   expect is_cream(tab, 0.7, 0.0) and not is_cream(tab, 0.3, 0.0)
 }
 
+// Adds a steady wiggle to the saved plate, as another tab would.
+fn trail_elsewhere(tab: BrowserTab, is_heard: Bool) {
+  var plate = json.decode<Plate>(tab.stored(:local, "plate") else panic("a plate was saved"))
+  petals = Gesture { duration_ms: 3_000, radius: 0.4, depth: 0.1 }
+  plate.add(petals.trail(kicked_wheel(1)), :cream, :broad)
+  tab.store(:local, "plate", json.encode(plate), is_heard: is_heard)
+}
+
+test "a tab that slept through another's line doesn't erase it" {
+  tab = open_studio()
+  hold(tab, 0.3, 0.0)
+  trail_elsewhere(tab, false)
+  hold(tab, -0.3, 0.0)
+  expect tab.name_of(wheel()) == "Cobalt plate with 3 freehand lines"
+}
+
 test "slip still goes on when the browser has no room to save it" {
   tab = open_studio()
   tab.set_storage_full(true)

@@ -109,6 +109,35 @@ test "a tab that slept through another's line doesn't erase it" {
   expect tab.name_of(wheel()) == "Cobalt plate with 3 freehand lines"
 }
 
+test "no step that's taken on an old plate undoes or evens what another tab has added" {
+  set_time_limit(240s)
+  tab = open_studio()
+  tab.click("Kick")
+  wiggle(tab, [100; 12])
+  tab.click("Sage plate")
+  tab.click("Undo")
+  trail_elsewhere(tab, false)
+  (step, ground) = each(
+    (css(".choices .primary"), "Cobalt"),
+    ("Undo", "Cobalt"),
+    ("Redo", "Cobalt"),
+    ("Iron plate", "Iron"),
+  )
+
+  tab.click(step)
+  expect tab.name_of(wheel()) == "{ground} plate with 2 freehand lines"
+}
+
+test "a wipe or a firing of an old plate can be undone, with what another tab has added" {
+  set_time_limit(120s)
+  tab = open_studio()
+  hold(tab, 0.3, 0.0)
+  trail_elsewhere(tab, false)
+  if each(true, false) { tab.click("Wipe") } else { fire(tab) }
+  tab.click("Undo")
+  expect tab.name_of(wheel()) == "Cobalt plate with 2 freehand lines"
+}
+
 test "slip still goes on when the browser has no room to save it" {
   tab = open_studio()
   tab.set_storage_full(true)

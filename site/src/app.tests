@@ -146,6 +146,15 @@ test "slip still goes on when the browser has no room to save it" {
   expect tab.name_of(wheel()) == "Cobalt plate with 2 freehand lines"
 }
 
+test "lines that couldn't be saved aren't swapped for the last plate that was" {
+  tab = open_studio()
+  hold(tab, 0.0, 0.3)
+  tab.set_storage_full(true)
+  for x in [0.3, -0.3, 0.5] { hold(tab, x, 0.0) }
+  tab.click("Undo")
+  expect tab.name_of(wheel()) == "Cobalt plate with 3 freehand lines"
+}
+
 test "the wheel and the offer are in view together on a small screen" {
   set_time_limit(120s)
   tab = open_studio()

@@ -40,7 +40,7 @@ pub action fire() {
   if not @can_fire { return }
   studio.finish_stroke()
   number = (@records.all.map((_, fired) => fired.number).max() else 0) + 1
-  (id, design) = (page.uuid(), decoration.plate)
+  (id, design) = (page.uuid(), decoration.newest())
   @records.set(id, Piece { number, glaze: @glaze, plate: design })
   @viewing = Viewing { id, is_from_kiln: true }
   await until @records.is_saved

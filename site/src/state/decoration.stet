@@ -30,19 +30,20 @@ pub fn dip(ground: Slip) { change(it => it.ground = ground) }
 pub fn wipe() { change(it => it = Plate(it.ground)) }
 
 pub fn step_back() {
-  var earlier = @plate
+  var earlier = newest()
   if @history.undo(edit earlier) { put(earlier) }
   @is_declined = false
 }
 
 pub fn step_forward() {
-  var later = @plate
+  var later = newest()
   if @history.redo(edit later) { put(later) }
   @is_declined = false
 }
 
 pub fn accept_offer() {
   accepted = @offer else return
+  if newest().offer() != accepted { return }
   :drawn(stroke) = @plate.marks[@plate.marks.size - 1].line else panic("an offer is for a stroke")
   sliding = Settling(stroke, accepted.border)
   change(it => it.even_last())
@@ -56,8 +57,14 @@ pub fn settle(ms: Int) {
   if @settling is some(sliding) and sliding.is_done() { @settling = none }
 }
 
+// A tab that was frozen may not have heard of another's save, and mustn't write over it.
+pub fn newest() -> Plate {
+  @saved.read_again()
+  @plate
+}
+
 fn change(make_change: fn(edit Plate)) {
-  var changed = @plate
+  var changed = newest()
   @history.change(edit changed, make_change)
   put(changed)
 }

@@ -1,6 +1,6 @@
 import json
 import test_tabs { BrowserTab, css, open_tab, wait }
-import ./potter { fire, hold, is_cream, open_studio, speed, stop_wheel, wheel, wiggle }
+import ./potter { advice, fire, hold, is_cream, open_studio, speed, stop_wheel, wheel, wiggle }
 import ./rules/gesture { Gesture, kicked_wheel }
 
 with test_tabs
@@ -136,6 +136,16 @@ test "a wipe or a firing of an old plate can be undone, with what another tab ha
   if each(true, false) { tab.click("Wipe") } else { fire(tab) }
   tab.click("Undo")
   expect tab.name_of(wheel()) == "Cobalt plate with 2 freehand lines"
+}
+
+test "turning down one offer doesn't turn down the next stroke's" {
+  set_time_limit(240s)
+  tab = open_studio()
+  tab.click("Kick")
+  wiggle(tab, [100; 12])
+  tab.click("Keep as drawn")
+  trail_elsewhere(tab, true)
+  expect advice(tab)[0] == "Close the border?"
 }
 
 test "slip still goes on when the browser has no room to save it" {

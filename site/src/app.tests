@@ -138,14 +138,32 @@ test "a wipe or a firing of an old plate can be undone, with what another tab ha
   expect tab.name_of(wheel()) == "Cobalt plate with 2 freehand lines"
 }
 
-test "turning down one offer doesn't turn down the next stroke's" {
+type Arrival = other_tab | unheard_tab | own_hand | undo | redo
+
+test "turning down one offer doesn't turn down the next stroke's, however that arrives" {
   set_time_limit(240s)
   tab = open_studio()
-  tab.click("Kick")
-  wiggle(tab, [100; 12])
-  tab.click("Keep as drawn")
+  hold(tab, 0.3, 0.0)
   trail_elsewhere(tab, true)
-  expect advice(tab)[0] == "Close the border?"
+  for arrival in Arrival.all {
+    tab.click("Keep as drawn")
+    match arrival {
+      :other_tab => trail_elsewhere(tab, true)
+      :unheard_tab => {
+        trail_elsewhere(tab, false)
+        tab.click("Iron plate")
+      }
+      :own_hand => {
+        tab.click("Kick")
+        wiggle(tab, [100; 12])
+      }
+      :undo => tab.click("Undo")
+      :redo => tab.click("Redo")
+    }
+
+    expect advice(tab)[0] == "Close the border?"
+    wait(1s)
+  }
 }
 
 test "slip still goes on when the browser has no room to save it" {

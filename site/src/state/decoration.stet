@@ -6,7 +6,7 @@ import ../rules/plate { Plate }
 import ../rules/settling { Settling }
 import ../rules/stroke { Stroke }
 
-live saved = storage.slot("plate", Plate(:cobalt), on.outside_change: forget_history())
+live saved = storage.slot("plate", Plate(:cobalt), on.outside_change: forget_old_plate())
 pub live plate = @saved.value
 pub live is_bare = @plate.marks.is_empty()
 
@@ -74,7 +74,8 @@ fn put(take next: Plate) {
   @settling = none
 }
 
-fn forget_history() {
+fn forget_old_plate() {
   @history.clear()
+  @is_declined = false
   @settling = none
 }

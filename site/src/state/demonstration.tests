@@ -1,4 +1,4 @@
-import test_tabs { wait }
+import test_tabs { BrowserTab, wait }
 import ../potter { advice, hold, open_studio, speed, wheel }
 
 with test_tabs
@@ -39,4 +39,16 @@ test "Undo in the middle of a demonstration takes that back, and not the potter'
   tab.click("Undo")
   wait(4s)
   expect own is not none and tab.stored(:local, "plate") == own
+}
+
+fn shows_trailer(tab: BrowserTab) -> Bool { tab.attribute(wheel(), "class") == "aiming" }
+
+test "the ghost's trailer goes when a demonstration is cut short" {
+  set_time_limit(120s)
+  tab = open_studio()
+  tab.click("Show me")
+  expect shows_trailer(tab)
+  tab.hide()
+  tab.show()
+  expect not shows_trailer(tab)
 }

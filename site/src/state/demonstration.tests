@@ -43,12 +43,24 @@ test "Undo in the middle of a demonstration takes that back, and not the potter'
 
 fn shows_trailer(tab: BrowserTab) -> Bool { tab.attribute(wheel(), "class") == "aiming" }
 
-test "the ghost's trailer goes when a demonstration is cut short" {
+type Ending = looked_away | undone | finished | fired
+
+test "the ghost's trailer goes, however a demonstration ends" {
   set_time_limit(120s)
   tab = open_studio()
-  tab.click("Show me")
-  expect shows_trailer(tab)
-  tab.hide()
-  tab.show()
-  expect not shows_trailer(tab)
+  for ending in Ending.all {
+    tab.click("Show me")
+    expect shows_trailer(tab)
+    match ending {
+      :looked_away => {
+        tab.hide()
+        tab.show()
+      }
+      :undone => tab.click("Undo")
+      :finished => wait(5s)
+      :fired => tab.click("Fire the plate")
+    }
+
+    expect not shows_trailer(tab)
+  }
 }

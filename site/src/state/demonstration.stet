@@ -32,6 +32,6 @@ task move_hand {
   await on_each_frame(ms => {
     elapsed += ms
     studio.aim(:ghost, lesson().nozzle(elapsed).spot())
-    if elapsed >= lesson().duration_ms { studio.withdraw(:ghost) }
+    if elapsed >= lesson().duration_ms { studio.let_go(:ghost) }
   })
 }

@@ -58,6 +58,9 @@ pub fn withdraw(hand: Hand) {
 pub fn finish_stroke() {
   // The hand may have moved since the last frame.
   extend_stroke(0)
+
+  // A person's hand stays over the plate, but the ghost leaves.
+  if @holder == :ghost { @tip = none }
   @holder = none
   finished = @stroke.take() else return
   decoration.add(finished, @slip, @nozzle)

@@ -1,5 +1,7 @@
-import test_tabs { wait }
+import json
+import test_tabs { BrowserTab, wait }
 import ../potter { open_studio, speed, wheel }
+import ../rules/plate { Plate }
 
 with test_tabs
 
@@ -28,6 +30,25 @@ test "a border can be made with the keyboard alone" {
     tab.press(key)
     expect tab.name_of(wheel()) == "Cobalt plate with {expected}"
   }
+}
+
+// Leaves a dot on the still plate, and says where, in hundredths of its radius.
+fn dot(tab: BrowserTab) -> (Int, Int) {
+  tab.press("space")
+  marks = json.decode<Plate>(tab.stored(:local, "plate") else panic("a plate was saved")).marks
+  place = marks[marks.size - 1].line.spots()[0].point()
+  ((100.0 * place.x).round().to_int_clamped(), (100.0 * place.y).round().to_int_clamped())
+}
+
+// The nozzle starts 70 hundredths to the right, and moves by 6 in each 100 ms.
+test "a held arrow goes on working after a tap on the other" {
+  tab = open_studio()
+  tab.focus(wheel())
+  tab.key_down("left")
+  tab.press("right")
+  wait(500ms)
+  tab.key_up("left")
+  expect dot(tab) == (40, 0)
 }
 
 test "holding K is one kick, and B brakes" {

@@ -51,6 +51,24 @@ test "a held arrow goes on working after a tap on the other" {
   expect dot(tab) == (40, 0)
 }
 
+test "of two opposite arrows, the newest that's still held moves the nozzle" {
+  set_time_limit(120s)
+  (first, second, way) = each(("left", "right", -1), ("right", "left", 1))
+  (lifted, kept, kept_way) = each((first, second, -way), (second, first, way))
+  tab = open_studio()
+  tab.focus(wheel())
+  tab.key_down(first)
+  tab.key_repeat(first)
+  wait(200ms)
+  tab.key_down(second)
+  wait(100ms)
+  tab.key_up(lifted)
+  wait(300ms)
+  tab.key_up(kept)
+  wait(200ms)
+  expect dot(tab) == (70 + 6 * way + 18 * kept_way, 0)
+}
+
 test "holding K is one kick, and B brakes" {
   tab = open_studio()
   tab.key_down("k")

@@ -20,8 +20,11 @@ const glide_per_ms = 6
 var listener = Listener()
 var radius: Radius = 7_000
 
+// The arrow keys that are down, oldest first.
+var held = List<Text>()
+
 // It's 1 while an arrow key moves the nozzle toward the rim, and -1 toward the center.
-var heading = 0
+live heading = @held.last().map(key => heading_of(key)) else 0
 
 pub fn run_shortcut(event: KeyEvent) {
   claim studio.kick.calls.size <= 1
@@ -41,7 +44,7 @@ pub fn press(event: KeyEvent) {
   if event.alt or event.ctrl or event.meta { return }
   match event.key {
     " " => if not event.repeat { studio.squeeze(:keys, Spot { angle: 0, radius: @radius }) }
-    "ArrowLeft" | "ArrowRight" => @heading = heading_of(event.key)
+    "ArrowLeft" | "ArrowRight" => if not @held.has(event.key) { @held.push(event.key) }
     else => return
   }
 
@@ -50,11 +53,11 @@ pub fn press(event: KeyEvent) {
 
 pub fn lift(event: KeyEvent) {
   if event.key == " " { studio.let_go(:keys) }
-  if heading_of(event.key) == @heading { @heading = 0 }
+  @held.retain(key => key != event.key)
 }
 
 pub fn leave() {
-  @heading = 0
+  @held.clear()
   studio.withdraw(:keys)
 }
 

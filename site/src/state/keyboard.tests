@@ -13,10 +13,7 @@ test "a border can be made with the keyboard alone" {
   tab.focus(wheel())
   tab.key_down("space")
   for swing in 0..12 {
-    arrow = if swing % 2 == 0 { "left" } else { "right" }
-    tab.key_down(arrow)
-    wait(300ms)
-    tab.key_up(arrow)
+    hold_arrow(tab, if swing % 2 == 0 { "left" } else { "right" }, 300ms)
   }
 
   // Four waves are timed, from 0.45 s to 2.85 s, which is 0.56 of a turn and so 7.1 waves a turn.
@@ -30,6 +27,30 @@ test "a border can be made with the keyboard alone" {
     tab.press(key)
     expect tab.name_of(wheel()) == "Cobalt plate with {expected}"
   }
+}
+
+fn hold_arrow(tab: BrowserTab, arrow: Str, time: Duration) {
+  tab.key_down(arrow)
+  wait(time)
+  tab.key_up(arrow)
+}
+
+test "a daisy can be made with the keyboard alone" {
+  set_time_limit(120s)
+  tab = open_studio()
+  tab.focus(wheel())
+  hold_arrow(tab, "left", 800ms)
+  tab.press("k")
+  tab.key_down("space")
+  for swing in 0..6 {
+    hold_arrow(tab, if swing % 2 == 0 { "left" } else { "right" }, 700ms)
+  }
+
+  tab.key_up("space")
+
+  // Five petals are timed, from 0.37 s to 3.83 s, which is 0.79 of a turn and so 6.3 a turn.
+  tab.press("e")
+  expect tab.name_of(wheel()) == "Cobalt plate with a border of 6 waves"
 }
 
 // Leaves a dot on the still plate, and says where, in hundredths of its radius.

@@ -90,6 +90,30 @@ test "of two opposite arrows, the newest that's still held moves the nozzle" {
   expect dot(tab) == (70 + 6 * way + 18 * kept_way, 0)
 }
 
+test "the arrows take the nozzle to every side of the plate, and no farther than its edge" {
+  set_time_limit(120s)
+  tab = open_studio()
+  tab.focus(wheel())
+  for (arrow, time, place) in [
+    ("up", 500ms, (70, -30)),
+    ("left", 2s, (-50, -30)),
+    ("down", 1s, (-50, 30)),
+    ("right", 1s, (10, 30)),
+    ("up", 500ms, (10, 0)),
+    ("left", 3s, (-96, 0)),
+    ("right", 100ms, (-90, 0)),
+  ] {
+    hold_arrow(tab, arrow, time)
+    expect dot(tab) == place
+  }
+
+  // Two arrows at once go slantwise, which rounds the corners of a loop.
+  tab.key_down("right")
+  hold_arrow(tab, "down", 500ms)
+  tab.key_up("right")
+  expect dot(tab) == (-60, 30)
+}
+
 test "holding K is one kick, and B brakes" {
   tab = open_studio()
   tab.key_down("k")

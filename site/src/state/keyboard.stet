@@ -1,6 +1,6 @@
 // The shortcuts, and the keys that work the nozzle while the wheel has the focus.
 import widgets/shortcuts { Command, Listener }
-import ../rules/polar { Radius, Spot, reach }
+import ../rules/polar { Point, Spot }
 import ./decoration
 import ./frames { on_each_frame }
 import ./studio
@@ -15,16 +15,21 @@ pub const commands: List<Command<Shortcut>> = [
   Command { id: :redo, label: "Redo a step", keys: "mod+shift+z" },
 ]
 
-const glide_per_ms = 6
+// This is in plate radii.
+const glide_per_ms = 0.0006
+
+table Arrow | key: Str     | x: F64 | y: F64 {
+  left      | "ArrowLeft"  | -1.0   | 0.0
+  right     | "ArrowRight" | 1.0    | 0.0
+  up        | "ArrowUp"    | 0.0    | -1.0
+  down      | "ArrowDown"  | 0.0    | 1.0
+}
 
 var listener = Listener()
-var radius: Radius = 7_000
+var nozzle = Spot { angle: 0, radius: 7_000 }
 
-// The arrow keys that are down, oldest first.
-var held = List<Text>()
-
-// It's 1 while an arrow key moves the nozzle toward the rim, and -1 toward the center.
-live heading = @held.last().map(key => heading_of(key)) else 0
+// The arrows that are down, oldest first. Of two opposite ones, the newer wins.
+var held = List<Arrow>()
 
 pub fn run_shortcut(event: KeyEvent) {
   claim studio.kick.calls.size <= 1
@@ -42,10 +47,11 @@ pub fn run_shortcut(event: KeyEvent) {
 
 pub fn press(event: KeyEvent) {
   if event.alt or event.ctrl or event.meta { return }
-  match event.key {
-    " " => if not event.repeat { studio.squeeze(:keys, Spot { angle: 0, radius: @radius }) }
-    "ArrowLeft" | "ArrowRight" => if not @held.has(event.key) { @held.push(event.key) }
-    else => return
+  if event.key == " " {
+    if not event.repeat { studio.squeeze(:keys, @nozzle) }
+  } else {
+    arrow = Arrow.all.first_where(it => it.key == event.key) else return
+    if not @held.has(arrow) { @held.push(arrow) }
   }
 
   event.prevent_default()
@@ -53,7 +59,7 @@ pub fn press(event: KeyEvent) {
 
 pub fn lift(event: KeyEvent) {
   if event.key == " " { studio.let_go(:keys) }
-  @held.retain(key => key != event.key)
+  @held.retain(arrow => arrow.key != event.key)
 }
 
 pub fn leave() {
@@ -61,17 +67,14 @@ pub fn leave() {
   studio.withdraw(:keys)
 }
 
-table heading_of(key: Str) -> Int {
-  "ArrowLeft"  => -1
-  "ArrowRight" => 1
-  else         => 0
-}
-
 task glide {
-  run while @heading != 0
+  run while not @held.is_empty()
 
   await on_each_frame(ms => {
-    @radius = (@radius + @heading * glide_per_ms * ms).clamp(0, reach)
-    studio.aim(:keys, Spot { angle: 0, radius: @radius })
+    (from, step) = (@nozzle.point(), glide_per_ms * F64(ms))
+    right = @held.last_where(arrow => arrow.x != 0.0)?.x else 0.0
+    down = @held.last_where(arrow => arrow.y != 0.0)?.y else 0.0
+    @nozzle = Point { x: from.x + right * step, y: from.y + down * step }.spot()
+    studio.aim(:keys, @nozzle)
   })
 }

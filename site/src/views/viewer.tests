@@ -41,6 +41,22 @@ test "the glaze's reflection follows the pointer" {
   }
 }
 
+// It starts at the bottom right, and each press moves it by a sixteenth of a turn.
+test "the arrow keys carry the reflection round the plate, either way" {
+  set_time_limit(120s)
+  tab = open_studio()
+  hold(tab, 0.0, 0.0)
+  tab.press_in("Fire the plate", "enter")
+  wait(3s)
+  plate = css("#fired")
+  width = tab.bounding_box(plate).width
+  for (arrow, presses, near, far) in [("right", 6, 0.09, 0.91), ("left", 8, 0.91, 0.09)] {
+    for _ in 0..presses { tab.press(arrow) }
+    expect tab.color_at(plate, near * width, 0.54 * width).r > 150
+    expect tab.color_at(plate, far * width, 0.54 * width).r < 80
+  }
+}
+
 test "a plate is removed only after a yes" {
   set_time_limit(120s)
   tab = open_studio()

@@ -37,7 +37,10 @@ view Help(on.close) {
       </ul>
       <p>"Keep a steady beat, and you'll be offered a border that meets itself without a seam."</p>
       <shortcuts.Sheet commands={keyboard.commands}/>
-      <p class="muted">"While the wheel has the focus, hold Space to trail, and the arrows to move."</p>
+      <p class="muted">
+        "While the wheel has the focus, hold Space to trail, and the arrows to move. "
+        "Over a fired plate, ← and → move the light."
+      </p>
       <button class="primary" on.click={on.close()}>"Close"</button>
     </div>
   </dialog.Dialog>

@@ -1,4 +1,4 @@
-// A close look at one fired plate, whose reflections follow the pointer.
+// A close look at one fired plate, whose reflections follow the pointer or the arrow keys.
 import browser
 import icons { Icon }
 import math { pi }
@@ -12,9 +12,11 @@ import ../state/frames { on_each_frame }
 
 const pixels = 800
 const firing_ms = 2_800
+const light_step = pi / 8.0
 
 pub view Viewer(viewing: Viewing, piece: Piece) {
   var ms_left = if viewing.is_from_kiln { firing_ms } else { 0 }
+  var light = daylight
   live is_hot = @ms_left > 0
   live chalk = F64(@ms_left) / F64(firing_ms)
 
@@ -25,8 +27,14 @@ pub view Viewer(viewing: Viewing, piece: Piece) {
   }
 
   <dialog.Dialog class="viewer" aria-label={piece.title()} on.close={collection.put_back()}>
-    <div class="piece" style.--chalk="{@chalk}" style.--heat="{(pi * @chalk).sin().powi(2)}">
-      <GlossyPlate piece={piece}/>
+    <div
+      class="piece"
+      style.--chalk="{@chalk}"
+      style.--heat="{(pi * @chalk).sin().powi(2)}"
+      on.keydown.left={@light -= light_step}
+      on.keydown.right={@light += light_step}
+    >
+      <GlossyPlate piece={piece} light={edit @light}/>
       <h2>
         if @is_hot { "In the kiln…" } else { {piece.title()} }
       </h2>
@@ -47,9 +55,7 @@ pub view Viewer(viewing: Viewing, piece: Piece) {
   </dialog.Dialog>
 }
 
-view GlossyPlate(piece: Piece) {
-  var light = daylight
-
+view GlossyPlate(piece: Piece, edit light: F64) {
   fn keep_lit(canvas: HTMLCanvasElement) {
     (sheet, surface) = (Sheet.on(canvas, pixels, 1.0), fired.surface_of(piece, pixels))
     loop {

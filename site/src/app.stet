@@ -27,17 +27,18 @@ claim never uses Wheel.kick except [studio.kick, samples.make_samples]
 claim never uses studio.kick except [
   Pedals,
   pointer.press,
-  keyboard.run_shortcut,
+  keyboard.work_pedals,
   demonstration.begin,
 ]
 
 claim never uses pointer.press except [WheelCanvas]
-claim never uses keyboard.run_shortcut except [Room]
+claim never uses keyboard.work_pedals except [Room]
 claim never uses demonstration.begin except [ShowMe]
 
 // A stroke is only evened by way of the offer's own button, or its key.
 claim never uses Plate.even_last except [decoration.accept_offer, samples.make_samples]
-claim never uses decoration.accept_offer except [Choice, keyboard.run_shortcut]
+claim never uses decoration.accept_offer except [Choice, keyboard.revise_plate]
+claim never uses keyboard.revise_plate except [Room]
 
 // A stroke that landed after an Undo would leave no way to redo what that took back.
 claim before decoration.step_back() { studio.finish_stroke called }
@@ -76,5 +77,13 @@ view Room(children: view()) {
   claim never uses Timer except [children]
   claim never uses Window except [children]
 
-  <main class="dark" on.keydown={keyboard.run_shortcut(event)}>children()</main>
+  <main
+    class="dark"
+    on.keydown={
+      keyboard.work_pedals(event)
+      keyboard.revise_plate(event)
+    }
+  >
+    children()
+  </main>
 }

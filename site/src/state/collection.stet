@@ -30,12 +30,10 @@ pub fn is_own(id: Str) -> Bool { @records.all.has(id) }
 
 pub fn choose_glaze(chosen: Glaze) { @glaze = chosen }
 
-// The wheel is cleared by a wipe, so that Undo brings the design back to try under another glaze.
 pub action fire() {
   restart if running
 
-  // A design leaves the wheel only once the shelf has it safe.
-  claim before decoration.wipe() { @records.is_saved }
+  claim never uses decoration.wipe except [clear_wheel]
 
   if not @can_fire { return }
   studio.finish_stroke()
@@ -46,7 +44,15 @@ pub action fire() {
   await until @records.is_saved
 
   // Anything may have happened in the meantime.
-  if @records.is_saved and decoration.plate == design { decoration.wipe() }
+  if @records.is_saved and decoration.plate == design { clear_wheel() }
+}
+
+// This is a wipe, so that Undo brings the design back to try under another glaze.
+fn clear_wheel() {
+  // A design leaves the wheel only once the shelf has it safe.
+  proved require @records.is_saved
+
+  decoration.wipe()
 }
 
 pub fn take_down(id: Str) { @viewing = Viewing { id, is_from_kiln: false } }

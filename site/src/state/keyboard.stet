@@ -5,11 +5,15 @@ import ./decoration
 import ./frames { on_each_frame }
 import ./studio
 
-pub type Shortcut = kick | brake | even | undo | redo
+pub type Pedal = kick | brake
+pub type Revision = even | undo | redo
 
-pub const commands: List<Command<Shortcut>> = [
+pub const pedals: List<Command<Pedal>> = [
   Command { id: :kick, label: "Kick the wheel", keys: "k" },
   Command { id: :brake, label: "Brake the wheel", keys: "b" },
+]
+
+pub const revisions: List<Command<Revision>> = [
   Command { id: :even, label: "Even the border", keys: "e" },
   Command { id: :undo, label: "Undo a step", keys: "mod+z" },
   Command { id: :redo, label: "Redo a step", keys: "mod+shift+z" },
@@ -31,14 +35,20 @@ var nozzle = Spot { angle: 0, radius: 7_000 }
 // The arrows that are down, oldest first. Of two opposite ones, the newer wins.
 var held = List<Arrow>()
 
-pub fn run_shortcut(event: KeyEvent) {
+pub fn work_pedals(event: KeyEvent) {
   claim studio.kick.calls.size <= 1
   claim before studio.kick() { not event.repeat }
 
-  shortcut = @listener.press(event, commands) else return
-  match shortcut {
+  pedal = @listener.press(event, pedals) else return
+  match pedal {
     :kick => if not event.repeat { studio.kick() }
     :brake => studio.brake()
+  }
+}
+
+pub fn revise_plate(event: KeyEvent) {
+  revision = @listener.press(event, revisions) else return
+  match revision {
     :even => if studio.offer is not none { decoration.accept_offer() }
     :undo => studio.undo()
     :redo => decoration.step_forward()

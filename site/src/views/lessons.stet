@@ -36,7 +36,8 @@ view Help(on.close) {
         <li><b>"Circle"</b>" for loops."</li>
       </ul>
       <p>"Keep a steady beat, and you'll be offered a border that meets itself without a seam."</p>
-      <shortcuts.Sheet commands={keyboard.commands}/>
+      <shortcuts.Sheet commands={keyboard.pedals}/>
+      <shortcuts.Sheet commands={keyboard.revisions}/>
       <p class="muted">
         "While the wheel has the focus, hold Space to trail, and the arrows to move. "
         "Over a fired plate, ← and → move the light."

@@ -26,6 +26,25 @@ test "a wheel that's left alone all day never starts" {
   always(() => speed(tab) == "0 rpm", () => wait(24h))
 }
 
+type Kick = button | key | flywheel | show_me
+
+test "after any kind of kick, a wheel that has stopped stays still all day" {
+  set_time_limit(120s)
+  tab = open_studio()
+  for kick in Kick.all {
+    match kick {
+      :button => tab.click("Kick")
+      :key => tab.press("k")
+      :flywheel => hold(tab, 0.0, 1.2)
+      :show_me => tab.click("Show me")
+    }
+
+    expect speed(tab) == "15 rpm"
+    stop_wheel(tab)
+    always(() => speed(tab) == "0 rpm", () => wait(24h))
+  }
+}
+
 fn rpm(tab: BrowserTab) -> Int { speed(tab).cut(' ').0.to_int() else panic("not a speed") }
 
 test "nothing else that the potter does speeds up the wheel, whether it's turning or still" {

@@ -28,7 +28,12 @@ pub live offer = if @is_trailing { none } else { decoration.offer }
 
 pub live can_undo = @is_trailing or decoration.can_undo
 
-pub fn kick() { @wheel.kick() }
+pub fn kick() {
+  claim Wheel.kick.calls.size == 1
+
+  @wheel.kick()
+}
+
 pub fn brake() { @wheel.brake() }
 
 pub fn choose_slip(chosen: Slip) { @slip = chosen }

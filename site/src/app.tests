@@ -1,6 +1,8 @@
 import json
 import test_tabs { BrowserTab, css, open_tab, wait }
-import ./potter { advice, fire, hold, is_cream, open_studio, speed, stop_wheel, wheel, wiggle }
+import ./potter {
+  advice, fire, hold, is_cream, open_studio, shelved, speed, stop_wheel, wheel, wiggle,
+}
 import ./rules/gesture { Gesture, kicked_wheel }
 
 with test_tabs
@@ -155,6 +157,14 @@ test "a wipe or a firing of an old plate can be undone, with what another tab ha
   if each(true, false) { tab.click("Wipe") } else { fire(tab) }
   tab.click("Undo")
   expect tab.name_of(wheel()) == "Cobalt plate with 2 freehand lines"
+}
+
+test "a plate that another tab has cleared isn't fired bare" {
+  tab = open_studio()
+  hold(tab, 0.3, 0.0)
+  tab.store(:local, "plate", json.encode(Plate(:cobalt)), is_heard: false)
+  tab.click("Fire the plate")
+  expect shelved(tab) == [] and tab.is_disabled("Fire the plate")
 }
 
 type Arrival = other_tab | unheard_tab | own_hand | undo | redo

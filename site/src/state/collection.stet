@@ -35,10 +35,12 @@ pub action fire() {
 
   claim never uses decoration.wipe except [clear_wheel]
 
-  if not @can_fire { return }
   studio.finish_stroke()
+  design = decoration.newest()
+  if not @can_fire { return }
+
   number = (@records.all.map((_, fired) => fired.number).max() else 0) + 1
-  (id, design) = (page.uuid(), decoration.newest())
+  id = page.uuid()
   @records.set(id, Piece { number, glaze: @glaze, plate: design })
   @viewing = Viewing { id, is_from_kiln: true }
   await until @records.is_saved

@@ -36,7 +36,7 @@ claim never uses keyboard.work_pedals except [Room]
 claim never uses demonstration.begin except [ShowMe]
 
 // A stroke is only evened by way of the offer's own button, or its key.
-claim never uses Plate.even_last except [decoration.accept_offer, samples.make_samples]
+claim never uses Plate.even except [decoration.accept_offer, samples.make_samples]
 claim never uses decoration.accept_offer except [Choice, keyboard.revise_plate]
 claim never uses keyboard.revise_plate except [Room]
 

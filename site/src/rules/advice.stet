@@ -1,6 +1,6 @@
 // What the page says about the stroke that was just made, or about what to try next.
 import ./border { offer_for }
-import ./plate { Plate }
+import ./plate { Mark }
 import ./polar { turn }
 import ./rhythm { Miss }
 import ./stroke { Stroke }
@@ -20,8 +20,9 @@ pub fn during(stroke: Stroke) -> Advice {
   say("That's a rhythm", "Keep it up for about one turn, and then let go.")
 }
 
-pub fn between_strokes(plate: Plate, is_turning: Bool) -> Advice {
-  if plate.marks.last() is some(mark) {
+// `picked` is none if the plate is bare.
+pub fn between_strokes(picked: Mark?, is_turning: Bool) -> Advice {
+  if picked is some(mark) {
     return match mark.line {
       :drawn(stroke) => after(stroke)
       :evened(border) => say(

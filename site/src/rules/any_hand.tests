@@ -6,7 +6,7 @@ import random
 import ./advice { between_strokes, during }
 import ./gesture { kicked_wheel }
 import ./hands { turns_by_calculus }
-import ./plate { Plate }
+import ./plate { Line, Plate }
 import ./polar { Point, Spot, turn }
 import ./settling { Settling }
 import ./stroke { Stroke }
@@ -52,7 +52,7 @@ fn plate_with(stroke: Stroke) -> Plate {
 
 // The waves per turn that were found are within 1% of `made`, and the count is nearest to that.
 fn expect_count(stroke: Stroke, waves: Int, turns: F64) {
-  offer = plate_with(stroke).offer() else panic("a steady hand gets an offer")
+  offer = Line.drawn(stroke).offer() else panic("a steady hand gets an offer")
   made = F64(waves) / turns
   expect offer.pace.waves == waves
   expect (F64(offer.pace.sweep) / F64(turn) / turns).is_near(1.0, 0.01)
@@ -95,7 +95,7 @@ test "a straight wiggle that misses the middle is never counted as more than it 
     Point { x: nearest.x + part * along.x, y: nearest.y + part * along.y }
   })
 
-  offer = plate_with(stroke).offer() else return
+  offer = Line.drawn(stroke).offer() else return
   expect offer.pace.waves <= session.beats
 }
 
@@ -108,7 +108,7 @@ test "circles round the center get no offer, however often they turn back" (sess
     Point { ..place, x: offset + place.x }
   })
 
-  expect plate_with(stroke).offer() is none
+  expect Line.drawn(stroke).offer() is none
 }
 
 // These make corners at the center, on the edge of the middle, at the rim and beyond it.
@@ -130,10 +130,10 @@ test "any figure that's traced over and over is kept as drawn, or settles onto i
 
   drawn = plate_with(stroke)
   var plate = copy drawn
-  plate.even_last()
+  plate.even(0)
   expect json.decode<Plate>(json.encode(plate)) == plate
   expect (during(stroke).title == "That's a rhythm") == (plate != drawn)
-  expect between_strokes(plate, true).title.ends_with("and no seam") == (plate != drawn)
+  expect between_strokes(plate.marks[0], true).title.ends_with("and no seam") == (plate != drawn)
 
   :evened(border) = plate.marks[0].line else return
   expect climbs(border.outline()) == border.waves

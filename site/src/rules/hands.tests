@@ -38,8 +38,8 @@ pub fn turns_by_calculus(kicks: Int, ms: Int) -> F64 {
 pub fn verdict(stroke: Stroke) -> Text {
   var plate = Plate(:cobalt)
   plate.add(stroke, :cream, :fine)
-  if plate.offer() is some(offer) { return "Even to {offer.border.waves}" }
-  said = between_strokes(plate, false)
+  if plate.marks[0].line.offer() is some(offer) { return "Even to {offer.border.waves}" }
+  said = between_strokes(plate.marks[0], false)
   "{said.title}: {said.detail}"
 }
 

@@ -1,4 +1,4 @@
-// A plate and its decoration. Other files can't write `marks`, so only `even_last` replaces one.
+// A plate and its decoration. Other files can't write `marks`, so only `even` changes a path.
 import json { Json }
 import ./border { Border, Offer, earns_offer, has_rhythm, is_nearest, offer_for }
 import ./materials { Nozzle, Slip }
@@ -18,6 +18,18 @@ pub fn Line.spots(self) -> List<Spot> {
   }
 }
 
+// The border that could take this line's place. It depends on nothing else, so it never changes.
+pub fn Line.offer(self) -> Offer? {
+  claim if self is :drawn(stroke) and earns_offer(stroke) {
+    result == offer_for(stroke)
+  } else {
+    result is none
+  }
+
+  :drawn(stroke) = self else return none
+  offer_for(stroke) catch _ { return none }
+}
+
 pub data Mark is Json { slip: Slip, nozzle: Nozzle, line: Line }
 
 // `ground` is the slip that the whole plate was dipped in. Later marks lie over earlier ones.
@@ -33,32 +45,22 @@ pub fn Plate.add(edit self, take stroke: Stroke, slip: Slip, nozzle: Nozzle) {
   @marks.push(Mark { slip, nozzle, line: :drawn(stroke) })
 }
 
-// The border that `even_last` would make.
-pub fn Plate.offer(self) -> Offer? {
-  claim if @marks.last() is some(mark) and mark.line is :drawn(stroke) {
-    if earns_offer(stroke) { result == offer_for(stroke) } else { result is none }
-  } else {
-    result is none
-  }
+// Puts a border in place of the stroke at this position, if that has a steady rhythm.
+pub fn Plate.even(edit self, at: Int) {
+  require 0 <= at < @marks.size
 
-  :drawn(stroke) = (try @marks.last()).line else return none
-  offer_for(stroke) catch _ { return none }
-}
-
-// Puts a border in place of the newest stroke, if that has a steady rhythm.
-pub fn Plate.even_last(edit self) {
   claim @marks.size == old @marks.size and @ground == old @ground
-  claim every i in 0..@marks.size - 1 { @marks[i] == (old @marks)[i] }
+  claim every i in 0..@marks.size { i == at or @marks[i] == (old @marks)[i] }
   claim every i, before in old @marks { @marks[i] == before or corrects(@marks[i], before) }
-  claim if (old self).offer() is some(offered) {
-    @marks[@marks.size - 1].line == :evened(offered.border)
+  claim if (old @marks)[at].line.offer() is some(offered) {
+    @marks[at].line == :evened(offered.border)
   }
 
-  offer = @offer() else return
-  @marks[@marks.size - 1].line = :evened(offer.border)
+  offer = @marks[at].line.offer() else return
+  @marks[at].line = :evened(offer.border)
 }
 
-// The one change that a mark may undergo.
+// The one change that a mark's path may undergo.
 spec fn corrects(after: Mark, before: Mark) -> Bool {
   :drawn(stroke) = before.line else return false
   :evened(border) = after.line else return false

@@ -9,20 +9,25 @@ fn trail(edit plate: Plate, hand: Gesture) { plate.add(hand.trail(kicked_wheel(1
 test "a steady stroke becomes the border that was offered, once" {
   var plate = Plate(:cobalt)
   trail(edit plate, petals)
-  offer = plate.offer() else panic("steady petals get an offer")
+  offer = plate.marks[0].line.offer() else panic("steady petals get an offer")
   for _ in 0..2 {
-    plate.even_last()
+    plate.even(0)
     expect plate.marks == [Mark { slip: :cream, nozzle: :fine, line: :evened(offer.border) }]
-    expect plate.offer() is none
+    expect plate.marks[0].line.offer() is none
   }
 }
 
-test "only the newest stroke is on offer" {
+test "an older stroke is evened in its place, by the offer that it got when new" {
   var plate = Plate(:cobalt)
-  expect plate.offer() is none
   trail(edit plate, petals)
-  trail(edit plate, ring)
-  expect plate.offer() is none
+  offer = plate.marks[0].line.offer() else panic("steady petals get an offer")
+  for hand in [ring, Gesture { ..petals, wave_ms: 200 }] { trail(edit plate, hand) }
+  before = copy plate
+
+  plate.even(1)
+  expect plate == before and plate.marks[1].line.offer() is none
+  plate.even(0)
+  expect plate.marks[0].line == :evened(offer.border) and plate.marks[1..] == before.marks[1..]
 }
 
 test "a plate is described by what's on it" {
@@ -30,11 +35,11 @@ test "a plate is described by what's on it" {
   expect plate.describe() == "Rust plate with no decoration"
   trail(edit plate, petals)
   expect plate.describe() == "Rust plate with 1 freehand line"
-  plate.even_last()
+  plate.even(0)
   expect plate.describe() == "Rust plate with a border of 11 waves"
   for hand in [ring, Gesture { ..petals, wave_ms: 200 }, ring, petals] {
     trail(edit plate, hand)
-    plate.even_last()
+    plate.even(plate.marks.size - 1)
   }
 
   expect plate.describe() == "Rust plate with 2 freehand lines and borders of 11, 22 and 11 waves"

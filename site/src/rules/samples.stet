@@ -74,7 +74,7 @@ fn add_line(edit plate: Plate, slip: Slip, nozzle: Nozzle, hand: Gesture, kicks:
 
 fn add_border(edit plate: Plate, slip: Slip, nozzle: Nozzle, hand: Gesture) {
   add_line(edit plate, slip, nozzle, hand)
-  plate.even_last()
+  plate.even(plate.marks.size - 1)
 }
 
 expect lace().describe() == "Cobalt plate with 3 freehand lines and borders of 17, 26 and 8 waves"

@@ -15,7 +15,7 @@ pub live can_undo = @history.can_undo()
 pub live can_redo = @history.can_redo()
 
 var is_declined = false
-pub live offer = if @is_declined { none } else { @plate.offer() }
+pub live offer = if @is_declined { none } else { @plate.marks.last()?.line.offer() }
 
 // While the newest mark slides into place, this is drawn instead of it.
 pub var settling: Settling? = none
@@ -43,10 +43,10 @@ pub fn step_forward() {
 
 pub fn accept_offer() {
   accepted = @offer else return
-  if newest().offer() != accepted { return }
+  if newest().marks.last()?.line.offer() != accepted { return }
   :drawn(stroke) = @plate.marks[@plate.marks.size - 1].line else panic("an offer is for a stroke")
   sliding = Settling(stroke, accepted.border)
-  change(it => it.even_last())
+  change(it => it.even(it.marks.size - 1))
   @settling = sliding
 }
 

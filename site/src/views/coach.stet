@@ -6,7 +6,7 @@ import ../rules/polar { Spot }
 import ../state/decoration
 import ../state/studio
 
-live last_word = advice.between_strokes(decoration.plate, studio.rpm > 0)
+live last_word = advice.between_strokes(decoration.plate.marks.last(), studio.rpm > 0)
 live current = if studio.stroke is some(stroke) { advice.during(stroke) } else { @last_word }
 
 pub view Coach() {

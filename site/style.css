@@ -6,6 +6,7 @@
   --font-heading: "Iowan Old Style", "Palatino Linotype", Palatino, Georgia, "Liberation Serif", serif;
   --radius: 0.7rem;
   --wheel-size: min(100vw - 2rem, 72svh);
+  --list-height: 11.25rem;
 }
 
 main { min-height: 100svh; background: radial-gradient(70rem 46rem at 42% 14rem, #3d2e25, #1b1512) }
@@ -18,7 +19,7 @@ button:not(.plain, .ghost) { box-shadow: inset 0 0 0 1px #ffffff1c }
 .studio > header p { margin: 0.4rem 0 0 }
 .bench { position: relative }
 .beside { display: grid; align-content: start; gap: 0.75rem }
-.lessons { order: 1 }
+.lessons, .lines { order: 1 }
 .lessons button { flex: 1 }
 .tools { display: grid; align-content: start; gap: 1.4rem; --gap: 0.3rem }
 
@@ -31,13 +32,14 @@ button:not(.plain, .ghost) { box-shadow: inset 0 0 0 1px #ffffff1c }
 
 @media (min-width: 68rem) {
   :root { --wheel-size: clamp(29.5rem, 100svh - 13rem, min(100vw - 41rem, 64rem)) }
+  :root { --list-height: max(11.25rem, var(--wheel-size) - 29rem) }
   h1 { font-size: 2.3rem }
 
   .studio {
     grid-template:
       "title bench coach" auto
       "tools bench coach" 1fr
-      "tools bench kiln" auto
+      "kiln  bench coach" auto
       / 15rem var(--wheel-size) 18rem;
     justify-content: space-evenly;
     gap: 1rem 1.5rem;
@@ -46,9 +48,9 @@ button:not(.plain, .ghost) { box-shadow: inset 0 0 0 1px #ffffff1c }
   }
 
   .studio > header { grid-area: title }
-  .bench { grid-area: bench }
-  .beside { grid-area: coach }
+  .bench { grid-area: bench; align-self: start }
+  .beside { grid-area: coach; grid-template-rows: auto 1fr auto; align-content: stretch }
   .lessons { order: 0 }
   .kiln { grid-area: kiln }
-  .tools { grid-area: tools; padding-top: 0.75rem }
+  .tools { grid-area: tools; gap: 1rem }
 }

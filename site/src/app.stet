@@ -13,6 +13,7 @@ import ./state/studio
 import ./views/coach { Choice, Coach }
 import ./views/kiln { Kiln }
 import ./views/lessons { Lessons, ShowMe }
+import ./views/lines { Lines }
 import ./views/pedals { Pedals }
 import ./views/shelf { Shelf }
 import ./views/stage { Stage, WheelCanvas }
@@ -59,6 +60,7 @@ view Page() {
       <div class="beside">
         <Lessons/>
         <Coach/>
+        <Lines/>
       </div>
       <Tools/>
       <Kiln/>

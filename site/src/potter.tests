@@ -1,6 +1,10 @@
 // What the page tests do with their hands and eyes. Places are in plate radii from the center.
+import json
 import math { tau }
 import test_tabs { BrowserTab, TestColor, css, open_tab, wait }
+import ./rules/gesture { Gesture, kicked_wheel }
+import ./rules/materials { Slip }
+import ./rules/plate { Plate }
 
 pub fn wheel() -> Text { css("#wheel") }
 
@@ -67,6 +71,60 @@ pub fn follow(tab: BrowserTab, beat_ms: Int, duration_ms: Int, hand: fn(F64) -> 
 pub fn make_petals(tab: BrowserTab) {
   tab.click("Kick")
   wiggle(tab, [200; 12])
+}
+
+// It runs from about 0.6 to 0.8, and is offered 11 waves.
+pub fn the_wiggle(tab: BrowserTab) {
+  tab.set_frame_rate(20)
+  tab.click("Kick")
+  follow(tab, 400, 4_400, p => (0.7 + 0.1 * p.sin(), 0.0))
+  tab.set_frame_rate(10)
+}
+
+pub fn dab(tab: BrowserTab, slip: Str, x: F64 = 0.3) {
+  tab.click("{slip} slip")
+  hold(tab, x, 0.0, time: 1s)
+}
+
+// Opens the page on a saved plate, which is quicker than trailing one. It has a line for each word,
+// in cream, ochre, rust and so on. A border is the wiggle, evened, and a ring runs through both.
+pub fn lay_out(tab: BrowserTab, words: Str) {
+  ring = Gesture { duration_ms: 4_450, radius: 0.7 }
+  var plate = Plate(:cobalt)
+  for word in words.words() {
+    at = plate.marks.size
+    hand = match word {
+      "dot" => Gesture { duration_ms: 16, radius: 0.3 }
+      "ring" => ring
+      "wiggle" | "border" => Gesture { ..ring, duration_ms: 4_400, depth: 0.1 }
+      else => panic("no such line")
+    }
+
+    plate.add(hand.trail(kicked_wheel(1)), Slip.all[at % Slip.all.size], :medium)
+    if word == "border" { plate.even(at) }
+  }
+
+  tab.store(:local, "plate", json.encode(plate))
+  tab.reload()
+  wait(100ms)
+}
+
+pub fn saved_plate(tab: BrowserTab) -> Plate {
+  json.decode<Plate>(tab.stored(:local, "plate") else panic("a plate was saved"))
+}
+
+// The list's rows count from 1.
+pub fn line(row: Int) -> Text { css("#lines label:nth-child({row}) input") }
+pub fn pick(tab: BrowserTab, row: Int) { tab.click(line(row)) }
+
+// The names in the list, with brackets round the one that's picked.
+pub fn lines(tab: BrowserTab) -> List<Text> {
+  var names = tab.texts(css("#lines label"))
+  for i in 0..names.size {
+    if tab.is_checked(line(i + 1)) { names[i] = "[{names[i]}]" }
+  }
+
+  names
 }
 
 pub fn fire(tab: BrowserTab) {

@@ -1,4 +1,4 @@
-// What the page says about the stroke that was just made, or about what to try next.
+// What the page says about the line that's picked, or about what to try next.
 import ./border { offer_for }
 import ./plate { Mark }
 import ./polar { turn }

@@ -32,6 +32,12 @@ pub fn Line.offer(self) -> Offer? {
 
 pub data Mark is Json { slip: Slip, nozzle: Nozzle, line: Line }
 
+// For example, "Cream, 11 waves" or "Rust, freehand".
+pub fn Mark.name(self) -> Text {
+  :evened(border) = @line else return "{@slip.label}, freehand"
+  "{@slip.label}, {border.waves.with_noun("wave", "waves")}"
+}
+
 // `ground` is the slip that the whole plate was dipped in. Later marks lie over earlier ones.
 pub type Plate { pub ground: Slip, pub readonly marks: List<Mark> }
 pub Plate is Json

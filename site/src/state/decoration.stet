@@ -1,4 +1,4 @@
-// The plate that's on the wheel, and the offer to even its newest stroke.
+// The plate that's on the wheel, the line that's picked, and the offer to even that.
 import storage
 import extra/undo { History }
 import ../rules/materials { Nozzle, Slip }
@@ -14,16 +14,21 @@ var history = History<Plate>.new(max_steps: 100)
 pub live can_undo = @history.can_undo()
 pub live can_redo = @history.can_redo()
 
-var is_declined = false
-pub live offer = if @is_declined { none } else { @plate.marks.last()?.line.offer() }
+// `pick` is a position among the marks, and the newest is picked until one is chosen.
+var chosen: Int? = none
+pub live pick = @chosen else @plate.marks.size - 1
+pub live picked = @plate.marks.get(@pick)
 
-// While the newest mark slides into place, this is drawn instead of it.
+var is_declined = false
+pub live offer = if @is_declined { none } else { @picked?.line.offer() }
+
+// While the mark at `settling_at` slides into place, this is drawn instead of it.
 pub var settling: Settling? = none
+pub var settling_at = 0
 pub live is_settling = @settling is not none
 
 pub fn add(stroke: Stroke, slip: Slip, nozzle: Nozzle) {
   change(it => it.add(stroke, slip, nozzle))
-  @is_declined = false
 }
 
 pub fn dip(ground: Slip) { change(it => it.ground = ground) }
@@ -32,22 +37,25 @@ pub fn wipe() { change(it => it = Plate(it.ground)) }
 pub fn step_back() {
   var earlier = newest()
   if @history.undo(edit earlier) { put(earlier) }
-  @is_declined = false
 }
 
 pub fn step_forward() {
   var later = newest()
   if @history.redo(edit later) { put(later) }
+}
+
+pub fn choose(at: Int) {
+  @chosen = at
   @is_declined = false
 }
 
 pub fn accept_offer() {
   accepted = @offer else return
-  if newest().marks.last()?.line.offer() != accepted { return }
-  :drawn(stroke) = @plate.marks[@plate.marks.size - 1].line else panic("an offer is for a stroke")
+  :drawn(stroke) = @plate.marks[@pick].line else panic("an offer is for a stroke")
   sliding = Settling(stroke, accepted.border)
-  change(it => it.even(it.marks.size - 1))
+  if not work_on_pick((it, at) => it.even(at)) { return }
   @settling = sliding
+  @settling_at = @pick
 }
 
 pub fn decline_offer() { @is_declined = true }
@@ -69,13 +77,30 @@ fn change(make_change: fn(edit Plate)) {
   put(changed)
 }
 
+// Returns false, and does nothing, if another tab has changed the plate. The pick's position could
+// then be any line's.
+fn work_on_pick(work: fn(edit Plate, Int)) -> Bool {
+  (seen, at) = (@plate, @pick)
+  var changed = newest()
+  if changed != seen { return false }
+  @history.change(edit changed, it => work(edit it, at))
+  put(changed)
+  true
+}
+
 fn put(take next: Plate) {
+  if next.marks.size != @plate.marks.size { pick_newest() }
   @saved.set(next)
   @settling = none
 }
 
 fn forget_old_plate() {
   @history.clear()
-  @is_declined = false
+  pick_newest()
   @settling = none
+}
+
+fn pick_newest() {
+  @chosen = none
+  @is_declined = false
 }

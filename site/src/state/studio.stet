@@ -23,7 +23,7 @@ pub live is_trailing = @stroke is not none
 // A stroke that skipped frames for want of a tip could lose a turn of the wheel.
 tested claim if @is_trailing { @tip is not none and @holder is not none }
 
-// A new stroke sets aside the offer on the last one.
+// A new stroke sets aside the offer on the picked one.
 pub live offer = if @is_trailing { none } else { decoration.offer }
 
 pub live can_undo = @is_trailing or decoration.can_undo

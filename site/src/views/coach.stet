@@ -6,12 +6,12 @@ import ../rules/polar { Spot }
 import ../state/decoration
 import ../state/studio
 
-live last_word = advice.between_strokes(decoration.plate.marks.last(), studio.rpm > 0)
+live last_word = advice.between_strokes(decoration.picked, studio.rpm > 0)
 live current = if studio.stroke is some(stroke) { advice.during(stroke) } else { @last_word }
 
 pub view Coach() {
   <section class="coach card" aria-label="Rhythm" aria-live="polite">
-    if studio.offer is some(offer) and decoration.plate.marks.last() is some(mark) {
+    if studio.offer is some(offer) and decoration.picked is some(mark) {
       <Choice offer={offer} mark={mark}/>
     } else {
       <h2>{@current.title}</h2>

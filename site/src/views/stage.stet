@@ -78,9 +78,10 @@ fn paint(edit scene: Scene) {
 
 fn paint_plate(edit scene: Scene) {
   plate = decoration.plate
-  if decoration.settling is some(settling) and plate.marks.last() is some(newest) {
-    scene.paint_wheel(studio.wheel, plate.ground, plate.marks[..plate.marks.size - 1])
-    scene.paint_wet(studio.wheel, settling.spots(), newest.slip, newest.nozzle)
+  if decoration.settling is some(settling) {
+    at = decoration.settling_at
+    scene.paint_wheel(studio.wheel, plate.ground, plate.marks[..at] + plate.marks[at + 1..])
+    scene.paint_wet(studio.wheel, settling.spots(), plate.marks[at].slip, plate.marks[at].nozzle)
   } else {
     scene.paint_wheel(studio.wheel, plate.ground, plate.marks)
   }

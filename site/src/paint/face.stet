@@ -19,8 +19,9 @@ pub fn Face.new(pixels: Int) -> Face {
   Face { sheets: List.filled_by(views, _ => Sheet(pixels, 1.0)) }
 }
 
-// Paints just the new marks, unless something under them has changed.
-pub fn Face.update(edit self, ground: Slip, marks: [Mark]) {
+// Paints just the new marks, unless something under them has changed. With no ground, the face is
+// clear between its marks.
+pub fn Face.update(edit self, ground: Slip?, marks: [Mark]) {
   if @ground != ground or marks.size < @marks.size or marks[..@marks.size] != @marks {
     @start_over(ground)
   }
@@ -28,12 +29,12 @@ pub fn Face.update(edit self, ground: Slip, marks: [Mark]) {
   for mark in marks[@marks.size..] { @add(mark) }
 }
 
-fn Face.start_over(edit self, ground: Slip) {
+fn Face.start_over(edit self, ground: Slip?) {
   @ground = ground
   @marks = []
   for sheet in @sheets {
     sheet.clear()
-    clay.paint_ground(sheet.pen, ground.raw)
+    if ground is some(slip) { clay.paint_ground(sheet.pen, slip.raw) }
   }
 }
 

@@ -1,7 +1,7 @@
 // The wheel from above. What seldom changes is painted once, and stamped into each frame.
 import browser
 import ../rules/materials { Nozzle, Slip }
-import ../rules/plate { Mark }
+import ../rules/plate { Mark, Plate }
 import ../rules/polar { Spot, radians }
 import ../rules/wheel { Wheel }
 import ./clay
@@ -10,7 +10,14 @@ import ./flywheel { flywheel_radius, paint_flywheel }
 import ./sheet { Sheet }
 import ./trail { paint_trail, path_along }
 
-pub type Scene { pub readonly screen: Sheet, flywheel: Sheet, daylight: Sheet, face: Face }
+// While a line settles, `face` has the marks under it, and `upper` has any that lie over it.
+pub type Scene {
+  pub readonly screen: Sheet,
+  flywheel: Sheet,
+  daylight: Sheet,
+  face: Face,
+  upper: Face? = none,
+}
 
 pub fn Scene.new(canvas: HTMLCanvasElement, pixels: Int) -> Scene {
   plate_pixels = (F64(pixels) / flywheel_radius).ceil().to_int_clamped()
@@ -22,13 +29,32 @@ pub fn Scene.new(canvas: HTMLCanvasElement, pixels: Int) -> Scene {
   Scene { screen: Sheet.on(canvas, pixels, flywheel_radius), flywheel, daylight, face }
 }
 
-pub fn Scene.paint_wheel(edit self, wheel: Wheel, ground: Slip, marks: [Mark]) {
+pub fn Scene.paint_wheel(edit self, wheel: Wheel, plate: Plate) {
+  @upper = none
+  @paint_up_to_face(wheel, plate.ground, plate.marks)
+  @screen.stamp(@daylight)
+}
+
+// Paints `spots` in place of the mark at this position.
+pub fn Scene.paint_settling(edit self, wheel: Wheel, plate: Plate, at: Int, spots: [Spot]) {
+  @paint_up_to_face(wheel, plate.ground, plate.marks[..at])
+  @paint_wet(wheel, spots, plate.marks[at].slip, plate.marks[at].nozzle)
+  above = plate.marks[at + 1..]
+  if @upper is none and not above.is_empty() { @upper = Face(@daylight.pixels) }
+  if edit @upper is some(upper) {
+    upper.update(none, above)
+    upper.stamp_on(@screen, wheel)
+  }
+
+  @screen.stamp(@daylight)
+}
+
+fn Scene.paint_up_to_face(edit self, wheel: Wheel, ground: Slip, marks: [Mark]) {
   @face.update(ground, marks)
   @screen.clear()
   @screen.stamp(@flywheel, rotation: -radians(wheel.angle))
   clay.paint_shadow(@screen.pen)
   @face.stamp_on(@screen, wheel)
-  @screen.stamp(@daylight)
 }
 
 // Paints slip that's still on the move, and so isn't part of the face yet.

@@ -1,8 +1,8 @@
 import json
 import test_tabs { BrowserTab, css, wait }
 import ../potter {
-  advice, dab, fire, is_cream, lay_out, line, lines, open_studio, pick, point, saved_plate,
-  the_wiggle, wheel,
+  advice, cream_round, dab, fire, is_cream, lay_out, line, lines, open_studio, pick, point,
+  saved_plate, the_wiggle, wheel,
 }
 import ../rules/plate { Plate }
 
@@ -89,6 +89,20 @@ test "the pick returns to the newest when a line comes or goes, but not for a di
   pick(tab, 1)
   for button in ["Sage plate", "Undo", "Redo"] { tab.click(button) }
   expect lines(tab)[0] == "[Cream, freehand]"
+}
+
+test "an evened line stays under a later one, both while it slides and afterward" {
+  set_time_limit(120s)
+  tab = open_studio()
+
+  // The ring is in sky, since the gleam on a warmer slip would pass for cream.
+  lay_out(tab, "wiggle dot dot dot ring")
+  pick(tab, 1)
+  tab.press("e")
+  for time in [700ms, 2s] {
+    wait(time)
+    expect cream_round(tab, 0.79, 60).has(true) and not cream_round(tab, 0.7, 120).has(true)
+  }
 }
 
 test "a stroke with no rhythm isn't evened, though the newest stroke has one" {

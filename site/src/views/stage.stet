@@ -77,12 +77,9 @@ fn paint(edit scene: Scene) {
 }
 
 fn paint_plate(edit scene: Scene) {
-  plate = decoration.plate
   if decoration.settling is some(settling) {
-    at = decoration.settling_at
-    scene.paint_wheel(studio.wheel, plate.ground, plate.marks[..at] + plate.marks[at + 1..])
-    scene.paint_wet(studio.wheel, settling.spots(), plate.marks[at].slip, plate.marks[at].nozzle)
+    scene.paint_settling(studio.wheel, decoration.plate, decoration.settling_at, settling.spots())
   } else {
-    scene.paint_wheel(studio.wheel, plate.ground, plate.marks)
+    scene.paint_wheel(studio.wheel, decoration.plate)
   }
 }

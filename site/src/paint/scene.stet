@@ -7,7 +7,7 @@ import ../rules/wheel { Wheel }
 import ./clay
 import ./face { Face }
 import ./flywheel { flywheel_radius, paint_flywheel }
-import ./sheet { Sheet }
+import ./sheet { Sheet, fill_disc }
 import ./trail { paint_trail, path_along }
 
 // While a line settles, `face` has the marks under it, and `upper` has any that lie over it.
@@ -60,6 +60,21 @@ fn Scene.paint_up_to_face(edit self, wheel: Wheel, ground: Slip, marks: [Mark]) 
 // Paints slip that's still on the move, and so isn't part of the face yet.
 pub fn Scene.paint_wet(self, wheel: Wheel, spots: [Spot], slip: Slip, nozzle: Nozzle) {
   paint_trail(@screen.pen, path_in_room(wheel, spots), slip, nozzle)
+}
+
+// Dims the plate, and shows one mark over the rest with a halo. `strength` is from 0 to 1.
+pub fn Scene.paint_spotlight(self, wheel: Wheel, mark: Mark, strength: F64) {
+  pen = @screen.pen
+  path = path_in_room(wheel, mark.line.spots())
+  pen.save()
+  pen.global_alpha = strength
+  pen.fill_style = "#00000070"
+  fill_disc(pen, 1.0)
+  pen.stroke_style = "#ffffffb0"
+  pen.line_width = mark.nozzle.width + 0.022
+  pen.stroke(path)
+  paint_trail(pen, path, mark.slip, mark.nozzle)
+  pen.restore()
 }
 
 // A dotted line where a border would go.

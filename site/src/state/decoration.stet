@@ -6,6 +6,9 @@ import ../rules/plate { Plate }
 import ../rules/settling { Settling }
 import ../rules/stroke { Stroke }
 
+const spotlight_ms = 1_000
+const fading_ms = 400
+
 live saved = storage.slot("plate", Plate(:cobalt), on.outside_change: forget_old_plate())
 pub live plate = @saved.value
 pub live is_bare = @plate.marks.is_empty()
@@ -25,7 +28,12 @@ pub live offer = if @is_declined { none } else { @picked?.line.offer() }
 // While the mark at `settling_at` slides into place, this is drawn instead of it.
 pub var settling: Settling? = none
 pub var settling_at = 0
-pub live is_settling = @settling is not none
+
+// How strongly the picked line stands out, from 1 just after it's chosen down to 0.
+var spotlight_ms_left = 0
+pub live spotlight = min(F64(@spotlight_ms_left) / F64(fading_ms), 1.0)
+
+pub live is_animating = @settling is not none or @spotlight_ms_left > 0
 
 pub fn add(stroke: Stroke, slip: Slip, nozzle: Nozzle) {
   change(it => it.add(stroke, slip, nozzle))
@@ -46,6 +54,7 @@ pub fn step_forward() {
 
 pub fn choose(at: Int) {
   @chosen = at
+  @spotlight_ms_left = spotlight_ms
   @is_declined = false
 }
 
@@ -60,7 +69,8 @@ pub fn accept_offer() {
 
 pub fn decline_offer() { @is_declined = true }
 
-pub fn settle(ms: Int) {
+pub fn animate(ms: Int) {
+  @spotlight_ms_left = max(@spotlight_ms_left - ms, 0)
   if edit @settling is some(sliding) { sliding.advance(ms) }
   if @settling is some(sliding) and sliding.is_done() { @settling = none }
 }
@@ -91,13 +101,18 @@ fn work_on_pick(work: fn(edit Plate, Int)) -> Bool {
 fn put(take next: Plate) {
   if next.marks.size != @plate.marks.size { pick_newest() }
   @saved.set(next)
-  @settling = none
+  stop_animating()
 }
 
 fn forget_old_plate() {
   @history.clear()
   pick_newest()
+  stop_animating()
+}
+
+fn stop_animating() {
   @settling = none
+  @spotlight_ms_left = 0
 }
 
 fn pick_newest() {

@@ -86,14 +86,14 @@ task finish_on_leaving {
 }
 
 task run_frames {
-  run while @rpm > 0 or @is_trailing or decoration.is_settling
+  run while @rpm > 0 or @is_trailing or decoration.is_animating
 
   await on_each_frame(ms => advance(ms))
 }
 
 fn advance(ms: StepMs) {
   @wheel.coast(ms)
-  decoration.settle(ms)
+  decoration.animate(ms)
   extend_stroke(ms)
   if @stroke is some(stroke) and stroke.is_spent() { finish_stroke() }
 }

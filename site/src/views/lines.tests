@@ -1,7 +1,7 @@
 import json
-import test_tabs { BrowserTab, css, wait }
+import test_tabs { BrowserTab, css, open_tab, wait }
 import ../potter {
-  advice, cream_round, dab, fire, is_cream, lay_out, line, lines, open_studio, pick, point,
+  advice, color, cream_round, dab, fire, is_cream, lay_out, line, lines, open_studio, pick, point,
   saved_plate, the_wiggle, wheel,
 }
 import ../rules/plate { Plate }
@@ -55,6 +55,34 @@ test "a line can be picked by the keys or by touch, and a press on the plate sti
   expect lines(tab) == ["Cream, freehand", "[Ochre, freehand]", "Rust, freehand"]
   dab(tab, "Sky")
   expect lines(tab) == ["Cream, freehand", "Ochre, freehand", "Rust, freehand", "[Sky, freehand]"]
+}
+
+test "a line that's picked stands out for a moment, even from under another on a still wheel" {
+  tab = open_studio()
+  for slip in ["Cream", "Rust"] { dab(tab, slip) }
+  (dot, ground) = (color(tab, 0.3, 0.0), color(tab, -0.3, 0.0))
+  expect not is_cream(tab, 0.3, 0.0)
+  pick(tab, 1)
+  wait(300ms)
+  expect is_cream(tab, 0.3, 0.0) and color(tab, -0.3, 0.0).b < ground.b - 30
+  wait(1s)
+  expect color(tab, 0.3, 0.0) == dot and color(tab, -0.3, 0.0) == ground
+}
+
+test "a plate that's fired while a line stands out makes the same picture as one that isn't" {
+  set_time_limit(120s)
+  pictures = [true, false].map(is_picking => {
+    tab = open_tab("/", browser: "{is_picking}")
+    tab.set_frame_rate(10)
+    lay_out(tab, "border ring")
+    if is_picking { pick(tab, 1) }
+    tab.press_in("Fire the plate", "enter")
+    tab.press_in("Save a picture", "enter")
+    wait(1s)
+    tab.downloads()[0].body
+  })
+
+  expect pictures[0] == pictures[1]
 }
 
 type Upset = stroke | undo | redo | other_tab | reload | wipe | firing

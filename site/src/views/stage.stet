@@ -33,7 +33,9 @@ pub view Stage() {
       studio.stroke,
       studio.offer,
       decoration.plate,
-      decoration.settling
+      decoration.settling,
+      decoration.pick,
+      decoration.spotlight
 
     if edit @scene is some(scene) { paint(edit scene) }
   }
@@ -66,6 +68,10 @@ pub view WheelCanvas() {
 
 fn paint(edit scene: Scene) {
   paint_plate(edit scene)
+  if decoration.spotlight > 0.0 and decoration.picked is some(mark) {
+    scene.paint_spotlight(studio.wheel, mark, decoration.spotlight)
+  }
+
   if studio.offer is some(offer) { scene.paint_guide(studio.wheel, offer.border.outline()) }
   if studio.stroke is some(stroke) {
     scene.paint_wet(studio.wheel, stroke.spots(), studio.slip, studio.nozzle)

@@ -15,6 +15,7 @@ import ./views/kiln { Kiln }
 import ./views/lessons { Lessons, ShowMe }
 import ./views/lines { Lines }
 import ./views/pedals { Pedals }
+import ./views/rework { Rework }
 import ./views/shelf { Shelf }
 import ./views/stage { Stage, WheelCanvas }
 import ./views/tools { Tools }
@@ -40,6 +41,10 @@ claim never uses demonstration.begin except [ShowMe]
 claim never uses Plate.even except [decoration.accept_offer, samples.make_samples]
 claim never uses decoration.accept_offer except [Choice, keyboard.revise_plate]
 claim never uses keyboard.revise_plate except [Room]
+
+// A line is only recolored or sponged by way of the buttons under the list.
+claim never uses Plate.recolor except [Rework]
+claim never uses Plate.sponge except [Rework]
 
 // A stroke that landed after an Undo would leave no way to redo what that took back.
 claim before decoration.step_back() { studio.finish_stroke called }

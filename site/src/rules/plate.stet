@@ -76,6 +76,25 @@ spec fn corrects(after: Mark, before: Mark) -> Bool {
     and after.nozzle == before.nozzle
 }
 
+pub fn Plate.recolor(edit self, at: Int, slip: Slip, nozzle: Nozzle) {
+  require 0 <= at < @marks.size
+
+  claim @marks.size == old @marks.size and @ground == old @ground
+  claim @marks[at] == Mark { slip, nozzle, line: (old @marks)[at].line }
+  claim every i in 0..@marks.size { i == at or @marks[i] == (old @marks)[i] }
+
+  @marks[at].slip = slip
+  @marks[at].nozzle = nozzle
+}
+
+pub fn Plate.sponge(edit self, at: Int) {
+  require 0 <= at < @marks.size
+
+  claim @marks == (old @marks)[..at] + (old @marks)[at + 1..] and @ground == old @ground
+
+  _ = @marks.remove(at)
+}
+
 // For example, "Cobalt plate with 2 freehand lines and borders of 11 and 16 waves".
 pub fn Plate.describe(self) -> Text {
   var counts = List<Int>(), parts = List<Text>()

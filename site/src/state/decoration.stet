@@ -69,6 +69,12 @@ pub fn accept_offer() {
 
 pub fn decline_offer() { @is_declined = true }
 
+pub fn recolor(slip: Slip, nozzle: Nozzle) {
+  _ = work_on_pick((it, at) => it.recolor(at, slip, nozzle))
+}
+
+pub fn sponge() { _ = work_on_pick((it, at) => it.sponge(at)) }
+
 pub fn animate(ms: Int) {
   @spotlight_ms_left = max(@spotlight_ms_left - ms, 0)
   if edit @settling is some(sliding) { sliding.advance(ms) }

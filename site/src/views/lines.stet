@@ -4,6 +4,7 @@ import ../rules/plate { Mark }
 import ../rules/polar { Spot }
 import ../state/decoration
 import ../state/studio
+import ./rework { Rework }
 
 // The plate's radius in a sketch, whose own is 100.
 const scale = 95.0
@@ -12,6 +13,7 @@ pub view Lines() {
   <section class="lines card" aria-label="Lines">
     <fieldset disabled={studio.is_trailing} aria-label="Picked line">
       <LineList/>
+      <Rework/>
     </fieldset>
   </section>
 }

@@ -16,6 +16,14 @@ pub data Border is Json { waves: WaveCount, start: Int, motif: List<Spot> }
 
 pub fn Border.steps(self) -> Int { @waves * steps_per_wave }
 
+// How far from the center it reaches.
+pub fn Border.farthest(self) -> Int {
+  claim every spot in @motif { spot.radius <= result }
+  claim any spot in @motif { spot.radius == result }
+
+  @motif.map(spot => spot.radius).max() else panic("a wave has steps")
+}
+
 // The border goes on forever in both directions, so any step will do.
 pub fn Border.spot(self, step: Int) -> Spot {
   shape = @motif[step.floor_mod(steps_per_wave)]

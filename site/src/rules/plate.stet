@@ -2,6 +2,7 @@
 import json { Json }
 import ./border { Border, Offer, earns_offer, has_rhythm, is_nearest, offer_for }
 import ./materials { Nozzle, Slip }
+import ./partner { Partner, Refusal, has_room, is_partner, partner_of }
 import ./polar { Spot }
 import ./stroke { Stroke }
 
@@ -28,6 +29,12 @@ pub fn Line.offer(self) -> Offer? {
 
   :drawn(stroke) = self else return none
   offer_for(stroke) catch _ { return none }
+}
+
+// Fails with a Refusal if this line can't have such a partner.
+pub fn Line.partner(self, partner: Partner) -> Border {
+  :evened(source) = self else fail Refusal.freehand
+  partner_of(source, partner)
 }
 
 pub data Mark is Json { slip: Slip, nozzle: Nozzle, line: Line }
@@ -93,6 +100,26 @@ pub fn Plate.sponge(edit self, at: Int) {
   claim @marks == (old @marks)[..at] + (old @marks)[at + 1..] and @ground == old @ground
 
   _ = @marks.remove(at)
+}
+
+// Lays a partner of the border at this position over everything, unless that's refused.
+pub fn Plate.add_partner(edit self, at: Int, partner: Partner, slip: Slip, nozzle: Nozzle) {
+  require 0 <= at < @marks.size
+
+  spec count = (old @marks).size
+  claim @marks[..count] == old @marks and @ground == old @ground
+  claim if (old @marks)[at].line is :evened(source) and has_room(source, partner) {
+    @marks.size == count + 1
+      and @marks[count].slip == slip
+      and @marks[count].nozzle == nozzle
+      and @marks[count].line is :evened(made)
+      and is_partner(made, source, partner)
+  } else {
+    @marks.size == count
+  }
+
+  made = @marks[at].line.partner(partner) catch _ { return }
+  @marks.push(Mark { slip, nozzle, line: :evened(made) })
 }
 
 // For example, "Cobalt plate with 2 freehand lines and borders of 11 and 16 waves".

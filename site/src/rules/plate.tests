@@ -30,6 +30,19 @@ test "an older stroke is evened in its place, by the offer that it got when new"
   expect plate.marks[0].line == :evened(offer.border) and plate.marks[1..] == before.marks[1..]
 }
 
+test "a partner goes on top and outlasts its source, and a freehand line has none" {
+  var plate = Plate(:cobalt)
+  for hand in [petals, petals] { trail(edit plate, hand) }
+  plate.even(0)
+  before = copy plate
+  plate.add_partner(1, each(Partner.all), :sky, :broad)
+  expect plate == before
+
+  plate.add_partner(0, :trace, :sky, :broad)
+  plate.sponge(0)
+  expect plate.marks == [before.marks[1], Mark { ..before.marks[0], slip: :sky, nozzle: :broad }]
+}
+
 test "a plate is described by what's on it" {
   var plate = Plate(:rust)
   expect plate.describe() == "Rust plate with no decoration"

@@ -42,9 +42,10 @@ claim never uses Plate.even except [decoration.accept_offer, samples.make_sample
 claim never uses decoration.accept_offer except [Choice, keyboard.revise_plate]
 claim never uses keyboard.revise_plate except [Room]
 
-// A line is only recolored or sponged by way of the buttons under the list.
+// A line is only recolored, sponged or given a partner by way of the buttons under the list.
 claim never uses Plate.recolor except [Rework]
 claim never uses Plate.sponge except [Rework]
+claim never uses Plate.add_partner except [Rework]
 
 // A stroke that landed after an Undo would leave no way to redo what that took back.
 claim before decoration.step_back() { studio.finish_stroke called }

@@ -1,7 +1,7 @@
 import json
 import test_tabs { BrowserTab, css, open_tab, wait }
 import ./potter {
-  advice, fire, hold, is_cream, open_studio, shelved, speed, stop_wheel, wheel, wiggle,
+  advice, fire, hold, is_cream, open_studio, pick, shelved, speed, stop_wheel, wheel, wiggle,
 }
 import ./rules/gesture { Gesture, kicked_wheel }
 
@@ -65,13 +65,20 @@ test "nothing else that the potter does speeds up the wheel, whether it's turnin
   }
 }
 
-type Chore = even | step_back | dip | trail | use_keys | read_help | look_away | resize | fire_plate
+type Chore = even | step_back | dip | rework | trail | use_keys | read_help | look_away | resize | fire_plate
 
 fn do_chore(tab: BrowserTab, chore: Chore) {
   match chore {
     :even => tab.click(css(".choices .primary"))
     :step_back => for button in ["Undo", "Redo", "Wipe"] { tab.click(button) }
     :dip => for choice in ["Iron plate", "Rust slip", "Broad nozzle"] { tab.click(choice) }
+    :rework => {
+      for _ in 0..2 { tab.click("Undo") }
+      pick(tab, 1)
+      for button in ["Recolor", "Trace", "Braid", "Echo in", "Echo out", "Sponge"] {
+        tab.click(button)
+      }
+    }
     :trail => hold(tab, 0.0, 1.05, time: 300ms)
     :use_keys => for key in ["space", "left", "right", "e", "enter"] { tab.press_in(wheel(), key) }
     :read_help => for button in ["Help", "Close"] { tab.click(button) }

@@ -1,5 +1,6 @@
 // What the page says about the line that's picked, or about what to try next.
 import ./border { offer_for }
+import ./partner { Partner }
 import ./plate { Mark }
 import ./polar { turn }
 import ./rhythm { Miss }
@@ -37,6 +38,19 @@ pub fn between_strokes(picked: Mark?, is_turning: Bool) -> Advice {
   }
 
   say("Now press on the plate", "Hold still for a ring, drift for a spiral, or wiggle for petals.")
+}
+
+// Why the line can't have this partner, or none if it can.
+pub fn why_not(mark: Mark, partner: Partner) -> Text? {
+  _ = mark.line.partner(partner) catch refusal {
+    return match refusal {
+      :freehand => "A freehand line has no partners. Only an evened border does."
+      :too_large => "{partner.label} would run too near the rim."
+      :too_small => "{partner.label} would be too small."
+    }
+  }
+
+  none
 }
 
 fn after(stroke: Stroke) -> Advice {

@@ -2,6 +2,7 @@
 import storage
 import extra/undo { History }
 import ../rules/materials { Nozzle, Slip }
+import ../rules/partner { Partner }
 import ../rules/plate { Plate }
 import ../rules/settling { Settling }
 import ../rules/stroke { Stroke }
@@ -74,6 +75,10 @@ pub fn recolor(slip: Slip, nozzle: Nozzle) {
 }
 
 pub fn sponge() { _ = work_on_pick((it, at) => it.sponge(at)) }
+
+pub fn add_partner(partner: Partner, slip: Slip, nozzle: Nozzle) {
+  _ = work_on_pick((it, at) => it.add_partner(at, partner, slip, nozzle))
+}
 
 pub fn animate(ms: Int) {
   @spotlight_ms_left = max(@spotlight_ms_left - ms, 0)

@@ -26,5 +26,5 @@ svg {
 @media (min-width: 68rem) {
   .coach { min-height: 12.5rem }
   .choices button { flex-direction: column; gap: 0.25rem }
-  svg { width: clamp(3.5rem, 100svh - 46.5rem, 6.5rem) }
+  svg { width: clamp(3.5rem, 100svh - 45.75rem, 6.5rem) }
 }

@@ -1,9 +1,8 @@
 .lines { padding: 0.5rem; background: #0004 }
 fieldset { display: grid; gap: 0.5rem; min-width: 0; margin: 0; padding: 0; border: 0 }
-p { margin: 0; padding-inline: 0.5rem; color: var(--muted-foreground) }
+p { margin: 0; padding: 0.5rem; color: var(--muted-foreground) }
 
 #lines { height: var(--list-height); overflow-y: auto; scrollbar-width: thin }
-#lines p { padding-block: 0.5rem }
 fieldset:disabled #lines { opacity: 0.5 }
 
 label {

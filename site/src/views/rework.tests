@@ -1,12 +1,13 @@
-import test_tabs { BrowserTab, css, wait }
+import test_tabs { BrowserTab, TestColor, css, wait }
 import ../potter {
-  color, dab, is_cream, lay_out, line, lines, open_studio, pick, point, saved_plate, speed,
+  color, dab, follow, is_cream, lay_out, line, lines, open_studio, pick, point, saved_plate, speed,
 }
 import ../rules/plate { Mark }
+import ../rules/polar { Spot }
 
 with test_tabs
 
-const buttons: List<Text> = ["Recolor", "Sponge"]
+const buttons: List<Text> = ["Recolor", "Sponge", "Echo out", "Echo in", "Braid", "Trace"]
 
 fn enabled(tab: BrowserTab) -> List<Text> { buttons.filter(button => not tab.is_disabled(button)) }
 
@@ -95,4 +96,136 @@ test "when a second tab sponges a line, the first tab's pick returns to the newe
   second.click("Sponge")
   wait(100ms)
   expect lines(first) == ["Rust, freehand", "[Sage, freehand]"]
+}
+
+fn refusal(tab: BrowserTab) -> Text { tab.texts(css("#refusal")).join("") }
+
+// The crest of one of a saved border's waves.
+fn crest(tab: BrowserTab, row: Int, wave: Int = 0) -> Spot {
+  spots = saved_plate(tab).marks[row - 1].line.spots()[32 * wave..32 * (wave + 1)]
+  spots.max_by(spot => spot.radius) else panic("a wave has spots")
+}
+
+fn reach(tab: BrowserTab, row: Int) -> Text { crest(tab, row).point().distance().to_fixed(2) }
+
+fn color_on(tab: BrowserTab, spot: Spot) -> TestColor { color(tab, spot.point().x, spot.point().y) }
+
+fn is_sky(found: TestColor) -> Bool { found.b > found.g > found.r > 125 }
+fn is_sage(found: TestColor) -> Bool { found.g > max(found.r, found.b) + 8 }
+fn is_rust(found: TestColor) -> Bool { found.r > found.g + 30 }
+
+test "a freehand line has no partners, even if it has an offer, and the page says so" {
+  tab = open_studio()
+  expect enabled(tab) == [] and refusal(tab) == ""
+  lay_out(tab, "wiggle")
+  expect enabled(tab) == ["Sponge"]
+  expect refusal(tab) == "A freehand line has no partners. Only an evened border does."
+  tab.press("e")
+  expect enabled(tab) == buttons[1..] and refusal(tab) == ""
+}
+
+test "a border echoes out on the same spokes until there's no room, and can still echo in" {
+  set_time_limit(120s)
+  tab = open_studio()
+  lay_out(tab, "border")
+  tab.click("Sky slip")
+  tab.click("Echo out")
+  expect lines(tab) == ["Cream, 11 waves", "[Sky, 11 waves]"]
+  for wave in 0..11 {
+    spoke = crest(tab, 1, wave: wave)
+    expect is_sky(color_on(tab, Spot { ..spoke, radius: 8_600 }))
+  }
+
+  tab.click("Echo out")
+  expect enabled(tab) == ["Sponge", "Echo in", "Braid", "Trace"]
+  expect refusal(tab) == "Echo out would run too near the rim."
+  pick(tab, 1)
+  tab.click("Echo in")
+  expect [1, 2, 3, 4].map(row => reach(tab, row)) == ["0.80", "0.86", "0.92", "0.74"]
+  expect lines(tab).last() == "[Sky, 11 waves]" and speed(tab) == "0 rpm"
+}
+
+test "a braid lies over its source, even once that has been recolored" {
+  set_time_limit(120s)
+  tab = open_studio()
+  lay_out(tab, "border")
+  tab.click("Sage slip")
+  tab.click("Braid")
+  expect lines(tab) == ["Cream, 11 waves", "[Sage, 11 waves]"] and reach(tab, 2) == "0.80"
+
+  // The two cross in the middle of the band, a quarter of a wave from any crest.
+  top = crest(tab, 1)
+  crossings =
+    List.filled_by(22, i => Spot { angle: top.angle + (2 * i + 1) * 1_000_000 / 44, radius: 7_000 })
+
+  expect is_sage(color_on(tab, Spot { ..top, angle: top.angle + 1_000_000 / 22 }))
+  expect crossings.all(spot => is_sage(color_on(tab, spot)))
+  pick(tab, 1)
+  tab.click("Ochre slip")
+  tab.click("Recolor")
+  expect crossings.all(spot => is_sage(color_on(tab, spot))) and is_rust(color_on(tab, top))
+  expect lines(tab) == ["[Ochre, 11 waves]", "Sage, 11 waves"] and tab.is_disabled("Recolor")
+  tab.click("Broad nozzle")
+  expect not tab.is_disabled("Recolor")
+}
+
+test "a fine trace runs down the middle of a broad border, and is saved and fired" {
+  set_time_limit(120s)
+  tab = open_studio()
+  lay_out(tab, "border")
+  for button in ["Rust slip", "Broad nozzle", "Recolor", "Cream slip", "Fine nozzle", "Trace"] {
+    tab.click(button)
+  }
+
+  expect speed(tab) == "0 rpm"
+  tab.reload()
+  wait(100ms)
+  expect lines(tab) == ["Rust, 11 waves", "[Cream, 11 waves]"]
+  crests = List.filled_by(11, wave => crest(tab, 1, wave: wave))
+  beside = crests.map(spot => Spot { ..spot, radius: spot.radius + 170 })
+  expect crests.all(spot => is_cream(tab, spot.point().x, spot.point().y))
+  expect beside.all(spot => is_rust(color_on(tab, spot)))
+
+  tab.click("Fire the plate")
+  wait(3s)
+  half = tab.bounding_box(css("#fired")).width / 2.0
+  [middle, edge] = [crests[0], beside[0]].map(spot => {
+    tab.color_at(css("#fired"), half + half * spot.point().x, half + half * spot.point().y)
+  }) else panic("two places")
+
+  expect middle.g > 190 and is_rust(edge) and edge.g < 150
+}
+
+test "a daisy echoes in until it would be too small" {
+  set_time_limit(240s)
+  tab = open_studio()
+  tab.set_frame_rate(20)
+  tab.click("Kick")
+  follow(tab, 740, 4_450, p => (0.4 * p.sin(), 0.01 * p.cos()))
+  tab.click("Even to 12")
+  for _ in 0..5 { tab.click("Echo in") }
+  expect lines(tab) == List<Text>.filled(5, "Cream, 12 waves") + ["[Cream, 12 waves]"]
+  for i, outer in [0.34, 0.28, 0.22, 0.16, 0.10] {
+    expect crest(tab, i + 2).point().distance().is_near(outer, 0.01)
+  }
+
+  expect enabled(tab) == ["Sponge", "Echo out", "Braid", "Trace"]
+  expect refusal(tab) == "Echo in would be too small."
+}
+
+test "an echo outlasts its source, and sponging every line leaves nothing to press" {
+  set_time_limit(120s)
+  tab = open_studio()
+  lay_out(tab, "border")
+  tab.click("Echo in")
+  dab(tab, "Rust")
+  before = saved_plate(tab).marks
+  pick(tab, 1)
+  for (button, marks) in [("Sponge", before[1..]), ("Undo", before[..]), ("Redo", before[1..])] {
+    tab.click(button)
+    expect saved_plate(tab).marks == marks and lines(tab).last() == "[Rust, freehand]"
+  }
+
+  for _ in 0..2 { tab.click("Sponge") }
+  expect lines(tab) == [] and enabled(tab) == [] and tab.is_disabled("Fire the plate")
 }

@@ -23,6 +23,10 @@ var chosen: Int? = none
 pub live pick = @chosen else @plate.marks.size - 1
 pub live picked = @plate.marks.get(@pick)
 
+// The buttons that work on the pick are made afresh when this changes, which drops a press that
+// began before another tab moved the pick.
+pub var outside_changes = 0
+
 var is_declined = false
 pub live offer = if @is_declined { none } else { @picked?.line.offer() }
 
@@ -116,6 +120,7 @@ fn put(take next: Plate) {
 }
 
 fn forget_old_plate() {
+  @outside_changes += 1
   @history.clear()
   pick_newest()
   stop_animating()

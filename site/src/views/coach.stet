@@ -12,7 +12,7 @@ live current = if studio.stroke is some(stroke) { advice.during(stroke) } else {
 pub view Coach() {
   <section class="coach card" aria-label="Rhythm" aria-live="polite">
     if studio.offer is some(offer) and decoration.picked is some(mark) {
-      <Choice offer={offer} mark={mark}/>
+      <Choice key={decoration.outside_changes} offer={offer} mark={mark}/>
     } else {
       <h2>{@current.title}</h2>
       <p>{@current.detail}</p>

@@ -13,7 +13,7 @@ pub view Lines() {
   <section class="lines card" aria-label="Lines">
     <fieldset disabled={studio.is_trailing} aria-label="Picked line">
       <LineList/>
-      <Rework/>
+      <Rework key={decoration.outside_changes}/>
     </fieldset>
   </section>
 }

@@ -1,8 +1,9 @@
+import json
 import test_tabs { BrowserTab, TestColor, css, wait }
 import ../potter {
   color, dab, follow, is_cream, lay_out, line, lines, open_studio, pick, point, saved_plate, speed,
 }
-import ../rules/plate { Mark }
+import ../rules/plate { Mark, Plate }
 import ../rules/polar { Spot }
 
 with test_tabs
@@ -228,4 +229,44 @@ test "an echo outlasts its source, and sponging every line leaves nothing to pre
 
   for _ in 0..2 { tab.click("Sponge") }
   expect lines(tab) == [] and enabled(tab) == [] and tab.is_disabled("Fire the plate")
+}
+
+// Another tab sponges the oldest line, so each position is now the next line's.
+fn sponge_elsewhere(tab: BrowserTab, is_heard: Bool) -> Plate {
+  var other = saved_plate(tab)
+  other.sponge(0)
+  tab.store(:local, "plate", json.encode(other), is_heard: is_heard)
+  other
+}
+
+type Race = unheard | unheard_double_click | mid_press
+
+test "no press lands on a line that another tab's change has put in the pick's place" {
+  set_time_limit(240s)
+  race = each(Race.all)
+  tab = open_studio()
+  for button in buttons + ["Even to 11"] {
+    lay_out(tab, (if button == "Even to 11" { "wiggle " } else { "border " }).repeat(4))
+    tab.click("Broad nozzle")
+    pick(tab, 2)
+    if race == :mid_press {
+      tab.point_at(button, 20.0, 10.0)
+      tab.pointer_down()
+    }
+
+    other = sponge_elsewhere(tab, race == :mid_press)
+    match race {
+      :unheard => tab.click(button)
+      :unheard_double_click => tab.double_click(button)
+      :mid_press => tab.pointer_up()
+    }
+
+    expect lines(tab).size == 3 and lines(tab)[2].starts_with("[Sage")
+    expect saved_plate(tab) == other
+
+    // Now that the new pick has been seen, the same button works.
+    wait(1s)
+    tab.click(button)
+    expect saved_plate(tab) != other and saved_plate(tab).marks[..2] == other.marks[..2]
+  }
 }

@@ -65,7 +65,17 @@ test "nothing else that the potter does speeds up the wheel, whether it's turnin
   }
 }
 
-type Chore = even | step_back | dip | rework | trail | use_keys | read_help | look_away | resize | fire_plate
+type Chore =
+  | even
+  | step_back
+  | dip
+  | rework
+  | trail
+  | use_keys
+  | read_help
+  | look_away
+  | resize
+  | fire_plate
 
 fn do_chore(tab: BrowserTab, chore: Chore) {
   match chore {

@@ -23,9 +23,10 @@ pub view ShowMe() {
 }
 
 view Help(on.close) {
-  <dialog.Dialog aria-label="How to trail slip" on.close={on.close()}>
+  <dialog.Dialog class="help" aria-label="How to trail slip" on.close={on.close()}>
     <div class="stack">
-      <h2>"How to trail slip"</h2>
+      // With the focus on Close, it would open scrolled to its end.
+      <h2 tabindex="-1" autofocus>"How to trail slip"</h2>
       <p>
         "Slip is colored liquid clay. Kick the wheel, and then press on the plate to squeeze some out."
       </p>
@@ -36,13 +37,41 @@ view Help(on.close) {
         <li><b>"Circle"</b>" for loops."</li>
       </ul>
       <p>"Keep a steady beat, and you'll be offered a border that meets itself without a seam."</p>
+      <Reworking/>
       <shortcuts.Sheet commands={keyboard.pedals}/>
       <shortcuts.Sheet commands={keyboard.revisions}/>
       <p class="muted">
         "While the wheel has the focus, hold Space to trail, and the arrows to move. "
+        "In the list of lines, ↑ and ↓ pick one. "
         "Over a fired plate, ← and → move the light."
       </p>
       <button class="primary" on.click={on.close()}>"Close"</button>
     </div>
   </dialog.Dialog>
+}
+
+view Reworking() {
+  <p>
+    <b>"Pick any line"</b>
+    " from the list, and it stands out for a moment. The offer and the advice are for that line. "
+    "The pick returns to the newest whenever a line is added or removed."
+  </p>
+  <ul>
+    <li><b>"Keep as drawn"</b>" puts the offer away until you next pick a line."</li>
+    <li><b>"Recolor"</b>" gives the line the chosen slip and nozzle."</li>
+    <li><b>"Sponge"</b>" removes it."</li>
+  </ul>
+  <p>
+    "A border can have "<b>"partners"</b>", which go on top in the chosen slip and nozzle. "
+    "A freehand line has none."
+  </p>
+  <ul>
+    <li>
+      <b>"Echo out"</b>" and "<b>"Echo in"</b>
+      " add a larger or a smaller copy, unless it would be too near the rim or too small."
+    </li>
+    <li><b>"Braid"</b>" adds one that's turned by half a wave."</li>
+    <li><b>"Trace"</b>" lays one exactly over it. Try a fine line on a broad one."</li>
+  </ul>
+  <p>"None of these needs a turning wheel, and Undo takes back each one."</p>
 }

@@ -270,3 +270,11 @@ test "no press lands on a line that another tab's change has put in the pick's p
     expect saved_plate(tab) != other and saved_plate(tab).marks[..2] == other.marks[..2]
   }
 }
+
+test "the help explains picking, and each of the six buttons" {
+  tab = open_studio()
+  tab.click("Help")
+  explained = tab.texts(css("dialog b"))
+  expect explained.has("Pick any line") and buttons.all(button => explained.has(button))
+  expect tab.bounding_box(css("dialog h2")).y >= 0.0
+}

@@ -1,0 +1,2 @@
+.help { width: 44rem }
+h2:focus { outline: none }

@@ -2,7 +2,8 @@
 fieldset { display: grid; gap: 0.5rem; min-width: 0; margin: 0; padding: 0; border: 0 }
 p { margin: 0; padding: 0.5rem; color: var(--muted-foreground) }
 
-#lines { height: var(--list-height); overflow-y: auto; scrollbar-width: thin }
+/* A stroke dims the list as a whole. Fading each of 200 rows would hold up its first frames. */
+#lines { contain: strict; height: var(--list-height); overflow-y: auto; scrollbar-width: thin }
 fieldset:disabled #lines { opacity: 0.5 }
 
 label {
@@ -13,7 +14,10 @@ label {
   height: 2.5rem;
   padding-inline: 0.4rem;
   border-radius: 0.5rem;
+  color: inherit;
+  cursor: auto;
   font-weight: 400;
+  opacity: 1;
 }
 
 /* The radio button is the row's background. */
@@ -28,6 +32,8 @@ input, input:checked, input:disabled {
   border-radius: inherit;
   background: none;
   box-shadow: none;
+  opacity: 1;
+  transition: none;
 }
 
 input::before, input::after { content: none }

@@ -54,7 +54,8 @@ view Reworking() {
   <p>
     <b>"Pick any line"</b>
     " from the list, and it stands out for a moment. The offer and the advice are for that line. "
-    "The pick returns to the newest whenever a line is added or removed."
+    "The pick returns to the newest when a line is added or removed, when another tab changes the "
+    "plate, and after a reload."
   </p>
   <ul>
     <li><b>"Keep as drawn"</b>" puts the offer away until you next pick a line."</li>
@@ -73,5 +74,7 @@ view Reworking() {
     <li><b>"Braid"</b>" adds one that's turned by half a wave."</li>
     <li><b>"Trace"</b>" lays one exactly over it. Try a fine line on a broad one."</li>
   </ul>
-  <p>"None of these needs a turning wheel, and Undo takes back each one."</p>
+  <p>
+    "None of these needs a turning wheel, or works during a stroke. Undo takes back each change."
+  </p>
 }

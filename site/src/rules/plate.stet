@@ -139,9 +139,22 @@ pub fn Plate.describe(self) -> Text {
   "{@ground.label} plate with {parts.join(" and ")}"
 }
 
+// When a count repeats, it's given once, as in "3 borders of 11 and 12 waves".
 fn describe_borders(counts: [Int]) -> Text {
+  var distinct = List<Int>()
+  for count in counts {
+    if not distinct.has(count) { distinct.push(count) }
+  }
+
+  waves = describe_waves(distinct)
+  if counts.size == 1 { return "a border of {waves}" }
+  if distinct.size < counts.size { return "{counts.size} borders of {waves}" }
+  "borders of {waves}"
+}
+
+fn describe_waves(counts: [Int]) -> Text {
   last = counts[counts.size - 1]
-  if counts.size == 1 { return "a border of {last.with_noun("wave", "waves")}" }
+  if counts.size == 1 { return last.with_noun("wave", "waves") }
   others = counts[..counts.size - 1].map(count => "{count}")
-  "borders of {others.join(", ")} and {last} waves"
+  "{others.join(", ")} and {last} waves"
 }

@@ -55,7 +55,20 @@ test "a plate is described by what's on it" {
     plate.even(plate.marks.size - 1)
   }
 
-  expect plate.describe() == "Rust plate with 2 freehand lines and borders of 11, 22 and 11 waves"
+  expect plate.describe() == "Rust plate with 2 freehand lines and 3 borders of 11 and 22 waves"
+}
+
+test "a count that repeats is given once, where it first appears" {
+  expect describe_borders([14, 14, 12, 12, 8, 8]) == "6 borders of 14, 12 and 8 waves"
+  expect describe_borders([8, 14, 12, 14, 8]) == "5 borders of 8, 14 and 12 waves"
+  expect describe_borders([11, 11]) == "2 borders of 11 waves"
+  expect describe_borders([1, 1]) == "2 borders of 1 wave"
+}
+
+test "borders aren't numbered unless a count repeats" {
+  expect describe_borders([1]) == "a border of 1 wave"
+  expect describe_borders([12, 1]) == "borders of 12 and 1 waves"
+  expect describe_borders([14, 8, 12]) == "borders of 14, 8 and 12 waves"
 }
 
 test "a plate that was saved without the wheel's angles opens, and looks the same" {

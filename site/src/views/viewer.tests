@@ -1,5 +1,5 @@
 import test_tabs { BrowserTab, css, wait }
-import ../potter { fire, hold, open_studio, shelved }
+import ../potter { fire, follow, hold, lay_out, open_studio, pick, shelved, stop_wheel }
 
 with test_tabs
 
@@ -15,6 +15,37 @@ test "a double click fires one plate, which comes out of the kiln within three s
   expect caption(tab) == ["Plate 1", "Cobalt plate with 1 freehand line, under celadon glaze."]
   tab.press("escape")
   expect shelved(tab) == ["Plate 1"]
+}
+
+// Fires the plate, and brings its design back to the wheel.
+fn fired_caption(tab: BrowserTab) -> Text {
+  tab.click("Fire the plate")
+  wait(1s)
+  description = caption(tab)[1]
+  tab.click("Back to the wheel")
+  wait(1s)
+  tab.click("Undo")
+  description
+}
+
+test "a fired plate's caption numbers its borders only if a count repeats" {
+  set_time_limit(240s)
+  tab = open_studio()
+  lay_out(tab, "border")
+  tab.click("Braid")
+  expect fired_caption(tab) == "Cobalt plate with 2 borders of 11 waves, under clear glaze."
+
+  tab.set_frame_rate(20)
+  tab.click("Kick")
+  follow(tab, 740, 4_450, p => (0.4 * p.sin(), 0.01 * p.cos()))
+  tab.set_frame_rate(4)
+  tab.click("Even to 12")
+  stop_wheel(tab)
+  expect fired_caption(tab) == "Cobalt plate with 3 borders of 11 and 12 waves, under clear glaze."
+
+  pick(tab, 2)
+  tab.click("Sponge")
+  expect fired_caption(tab) == "Cobalt plate with borders of 11 and 12 waves, under clear glaze."
 }
 
 test "a reload in the middle of a firing doesn't lose the plate" {

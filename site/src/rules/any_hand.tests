@@ -10,6 +10,7 @@ import ./plate { Line, Plate }
 import ./polar { Point, Spot, turn }
 import ./settling { Settling }
 import ./stroke { Stroke }
+import ./wheel { Wheel }
 
 type Kicks = Int where 1 <= it <= 4
 type Beat = Int where 300 <= it <= 900
@@ -18,11 +19,22 @@ type Pause = Int where 0 <= it <= 10_000
 
 data Session { seed: u16, kicks: Kicks, pause_ms: Pause, beat_ms: Beat, beats: Beats }
 
-// `hand` gives the nozzle's place after any number of beats.
-fn Session.record(self, hand: fn(F64) -> Point) -> Stroke {
-  var rng = random.new(@seed), wheel = kicked_wheel(@kicks)
-  for ms in 0..@pause_ms by 100 { wheel.coast(min(100, @pause_ms - ms)) }
+fn coast_for(edit wheel: Wheel, total_ms: Int) {
+  for ms in 0..total_ms by 100 { wheel.coast(min(100, total_ms - ms)) }
+}
 
+// The wheel as the stroke begins.
+fn Session.wheel(self) -> Wheel {
+  var wheel = kicked_wheel(@kicks)
+  coast_for(edit wheel, @pause_ms)
+  wheel
+}
+
+// `hand` gives the nozzle's place after any number of beats.
+fn Session.record(self, hand: fn(F64) -> Point) -> Stroke { @record_on(@wheel(), hand) }
+
+fn Session.record_on(self, take wheel: Wheel, hand: fn(F64) -> Point) -> Stroke {
+  var rng = random.new(@seed)
   var stroke = Stroke(hand(0.0).spot(), wheel)
   while stroke.duration() < @beats * @beat_ms {
     ms = min(rng.between(0, 34), @beats * @beat_ms - stroke.duration())
@@ -79,6 +91,25 @@ test "a daisy is counted by the wheel's turns alone, even if the hand turns it" 
   stroke =
     session.record(beats => toward(start + turns_a_beat * beats, length * (tau * beats).sin()))
   expect_count(stroke, 2 * session.beats, session.wheel_turns(0.0, F64(session.beats)))
+}
+
+test "back at a stroke's speed, the same wiggle or daisy gets the same count, at any angle" (
+  session: Session,
+  later_ms: Pause,
+) {
+  var wheel = session.wheel()
+  coast_for(edit wheel, later_ms)
+  for _ in 0..4 { wheel.kick() }
+  wheel.slow_to(session.wheel().speed)
+
+  var rng = random.new(Int(session.seed) + 1)
+  (start, (radius, depth)) = (rng.float(), each((0.7, 0.1), (0.0, 0.4)))
+  offers = [session.wheel(), wheel].map(from => {
+    stroke = session.record_on(from, beats => toward(start, radius + depth * (tau * beats).sin()))
+    Line.drawn(stroke).offer() else panic("a steady hand gets an offer")
+  })
+
+  expect offers[1].pace == offers[0].pace and offers[1].border.waves == offers[0].border.waves
 }
 
 test "a straight wiggle that misses the middle is never counted as more than it was" (

@@ -40,6 +40,15 @@ pub fn Wheel.brake(edit self) {
   @speed = max(@speed - brake_loss, 0)
 }
 
+// Brakes to just this speed. A wheel that's slower would need a kick, and is left as it is.
+pub fn Wheel.slow_to(edit self, speed: Speed) {
+  claim if old @speed >= speed { @speed == speed } else { @speed == old @speed }
+  claim @speed <= old @speed
+  claim @angle == old @angle
+
+  @speed = min(@speed, speed)
+}
+
 pub fn Wheel.coast(edit self, ms: StepMs) {
   claim @speed <= old @speed
 
@@ -59,9 +68,29 @@ pub fn Wheel.coast(edit self, ms: StepMs) {
   @speed = slower
 }
 
+// Wherever the plate stands, a wheel that's back at an earlier speed coasts just as it did then.
+pub proof fn coasts_alike(earlier: Wheel, later: Wheel, ms: StepMs) {
+  require later.speed == earlier.speed
+
+  claim coasted(later, ms).speed == coasted(earlier, ms).speed
+  claim (coasted(later, ms).angle - later.angle).floor_mod(turn)
+    == (coasted(earlier, ms).angle - earlier.angle).floor_mod(turn)
+}
+
+fn coasted(take wheel: Wheel, ms: StepMs) -> Wheel {
+  wheel.coast(ms)
+  wheel
+}
+
 // Turns a minute. It's rounded up, so that only a wheel at rest shows 0.
+pub fn rpm_of(speed: Speed) -> Int {
+  claim (result == 0) == (speed == 0)
+
+  (speed * 60).ceil_div(turn)
+}
+
 pub fn Wheel.rpm(self) -> Int {
   claim (result == 0) == (@speed == 0)
 
-  (@speed * 60).ceil_div(turn)
+  rpm_of(@speed)
 }

@@ -21,6 +21,18 @@ test "three touches of the brake undo a kick" {
   }
 }
 
+test "a wheel can be slowed to just the speed that it once had, but not sped up to it" {
+  earlier = kicked_and_left(4_000, 16)
+  var wheel = kicked_and_left(9_000, 16)
+  slower = copy wheel
+  wheel.slow_to(earlier.speed)
+  expect wheel == slower
+
+  wheel.kick()
+  wheel.slow_to(earlier.speed)
+  expect wheel == Wheel { angle: slower.angle, speed: earlier.speed }
+}
+
 test "one kick lasts about 49 seconds" {
   expect kicked_and_left(48_000, 16).speed > 0
   expect kicked_and_left(50_000, 16).speed == 0

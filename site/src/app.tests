@@ -66,6 +66,7 @@ test "nothing else that the potter does speeds up the wheel, whether it's turnin
 }
 
 type Chore =
+  | same_speed
   | even
   | step_back
   | dip
@@ -79,6 +80,7 @@ type Chore =
 
 fn do_chore(tab: BrowserTab, chore: Chore) {
   match chore {
+    :same_speed => tab.press("s")
     :even => tab.click(css(".choices .primary"))
     :step_back => for button in ["Undo", "Redo", "Wipe"] { tab.click(button) }
     :dip => for choice in ["Iron plate", "Rust slip", "Broad nozzle"] { tab.click(choice) }

@@ -5,12 +5,13 @@ import ./decoration
 import ./frames { on_each_frame }
 import ./studio
 
-pub type Pedal = kick | brake
+pub type Pedal = kick | brake | same_speed
 pub type Revision = even | undo | redo
 
 pub const pedals: List<Command<Pedal>> = [
   Command { id: :kick, label: "Kick the wheel", keys: "k" },
   Command { id: :brake, label: "Brake the wheel", keys: "b" },
+  Command { id: :same_speed, label: "Slow to the last stroke's speed", keys: "s" },
 ]
 
 pub const revisions: List<Command<Revision>> = [
@@ -43,6 +44,7 @@ pub fn work_pedals(event: KeyEvent) {
   match pedal {
     :kick => if not event.repeat { studio.kick() }
     :brake => studio.brake()
+    :same_speed => studio.restore_speed()
   }
 }
 

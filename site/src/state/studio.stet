@@ -2,7 +2,7 @@
 import ../rules/materials { Nozzle, Slip }
 import ../rules/polar { Spot }
 import ../rules/stroke { Stroke }
-import ../rules/wheel { StepMs, Wheel, longest_step_ms }
+import ../rules/wheel { Speed, StepMs, Wheel, longest_step_ms }
 import ./decoration
 import ./frames { on_each_frame }
 
@@ -26,6 +26,13 @@ tested claim if @is_trailing { @tip is not none and @holder is not none }
 // A new stroke sets aside the offer on the picked one.
 pub live offer = if @is_trailing { none } else { decoration.offer }
 
+// The speed at which the last stroke on a turning wheel began.
+pub var last_speed: Speed? = none
+
+// A wheel that's slower than that has to be kicked first.
+pub live can_restore_speed =
+  @last_speed is some(speed) and speed <= @wheel.speed and not @is_trailing
+
 pub live can_undo = @is_trailing or decoration.can_undo
 
 pub fn kick() {
@@ -36,6 +43,23 @@ pub fn kick() {
 
 pub fn brake() { @wheel.brake() }
 
+pub fn restore_speed() {
+  claim if old @stroke is none and old @last_speed is some(speed) and speed <= old @wheel.speed {
+    @wheel.speed == speed
+  } else {
+    @wheel == old @wheel
+  }
+
+  // It's no kick, and the plate doesn't jump.
+  claim @wheel.speed <= old @wheel.speed and @wheel.angle == old @wheel.angle
+
+  // It never changes the plate, which is kept in storage, or a stroke that's under way.
+  claim never uses Storage
+  claim @stroke == old @stroke and @tip == old @tip and @holder == old @holder
+
+  if @can_restore_speed and @last_speed is some(speed) { @wheel.slow_to(speed) }
+}
+
 pub fn choose_slip(chosen: Slip) { @slip = chosen }
 pub fn choose_nozzle(chosen: Nozzle) { @nozzle = chosen }
 
@@ -45,7 +69,14 @@ pub fn aim(hand: Hand, spot: Spot?) {
 }
 
 pub fn squeeze(hand: Hand, spot: Spot) {
+  claim if old @stroke is none and @wheel.speed > 0 {
+    @last_speed == @wheel.speed
+  } else {
+    @last_speed == old @last_speed
+  }
+
   if @is_trailing { return }
+  if @rpm > 0 { @last_speed = @wheel.speed }
   @holder = hand
   @tip = spot
   @stroke = Stroke(spot, @wheel)

@@ -1,5 +1,5 @@
 import json
-import test_tabs { BrowserTab, wait }
+import test_tabs { BrowserTab, css, wait }
 import ../potter { open_studio, speed, wheel }
 import ../rules/plate { Plate }
 
@@ -139,4 +139,17 @@ test "the help lists the shortcuts, which do nothing while it's open" {
   tab.press("k")
   tab.click("Close")
   expect speed(tab) == "0 rpm"
+}
+
+test "the help explains going back to a speed, and S does nothing while it's open" {
+  tab = open_studio()
+  for key in ["k", "space", "k"] { tab.press_in(wheel(), key) }
+  tab.click("Help")
+  expect tab.is_visible("Slow to the last stroke's speed")
+  expect tab.has_text(css(".help"), "kick past that speed first")
+  tab.press("s")
+  tab.click("Close")
+  expect speed(tab) == "30 rpm"
+  tab.press("s")
+  expect speed(tab) == "15 rpm"
 }

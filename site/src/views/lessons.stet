@@ -38,6 +38,7 @@ view Help(on.close) {
       </ul>
       <p>"Keep a steady beat, and you'll be offered a border that meets itself without a seam."</p>
       <Reworking/>
+      <SameSpeed/>
       <shortcuts.Sheet commands={keyboard.pedals}/>
       <shortcuts.Sheet commands={keyboard.revisions}/>
       <p class="muted">
@@ -76,5 +77,15 @@ view Reworking() {
   </ul>
   <p>
     "None of these needs a turning wheel, or works during a stroke. Undo takes back each change."
+  </p>
+}
+
+view SameSpeed() {
+  <p>
+    "After a stroke on a turning wheel, "<b>"Same speed"</b>" becomes a button such as "
+    <b>"Back to 15 rpm"</b>
+    ". It puts the wheel at the speed at which that stroke began, so that you can try the band "
+    "again, and so does S. It only slows the wheel, so kick past that speed first. It doesn't work "
+    "during a stroke, and a reload forgets the speed."
   </p>
 }

@@ -1,5 +1,47 @@
 # Reviews
 
+## 2027-01-08, at 2d894e3
+
+A second look at the same code, where the review below didn't look. Its two bugs are still open. I found four more, all in the built page in Chromium, and none needs full storage. None loses a saved plate.
+
+### Bugs
+
+**1. A click on the disabled Sponge removes a line that wasn't picked.**
+
+- Input: tap a cream dot and a rust dot, choose sage, and pick the cream line. Kick, focus the wheel, and hold Space to trail. While it's held, click Sponge, which is disabled.
+- Right answer: no line is removed. README.md says that the six buttons "are disabled during a stroke", and that working on a line "never lands on a line that you didn't see picked".
+- What it did: the sage stroke ended and was sponged, though the list showed cream as picked when I pressed. The same happens to Show me's stroke, if you press Sponge during it and let go after it ends. Undo brings the line back.
+
+**2. After the browser resets its graphics, the wheel and the shelf stay blank.**
+
+- Input: tap a dot, take down Lace, and have Chromium restart its GPU process, as it does after a graphics driver fails. (I used DevTools' `Browser.crashGpuProcess`, with canvases accelerated by SwiftShader.) Press Save a picture, go back to the wheel, and choose a plate color.
+- Right answer: the wheel, the shelf and the picture show their plates. The browser had given the canvases back, and the page still had every line.
+- What it did: the wheel, the shelf's plates and the one that was taken down all vanished, with no notice. Lace.png was saved with every pixel clear. In another try, a kick and a dot left the wheel blank too, though the unseen dot was added to the list. A resize that changes the wheel's size brings back the wheel alone. A reload brings back everything, at the cost of Undo.
+
+**3. With a long shelf, a steady wiggle is told that it has no rhythm.**
+
+- Input: have 100 fired plates of three borders each. (I fired one, and copied its record.) Reload, kick about a second later, and make the ticket's wiggle.
+- Right answer: "Even to 11", which it got three times out of three with one plate on the shelf.
+- What it did: "That had no steady rhythm", three times out of three, and also at beats of 0.3 and 0.25 s. The page ran at about 6 frames a second, against 28. With 50 plates, three of five wiggles were refused. With 200 that I fired through the page, the slow spell lasted about 12 s, and the wiggle got its offer after that. This was without a GPU.
+
+**4. A double click on "Remove it" puts slip on the unfinished plate.**
+
+- Input: at 1366 by 800, fire a plate. Tap three dots on the next, and press Undo. Take down the fired plate, press Remove, and double-click "Remove it".
+- Right answer: the fired plate goes, and the wheel keeps its two dots and its Redo. Nobody pressed on the plate.
+- What it did: a stray dot was added and saved, and Redo was disabled, so the dot that I'd undone was gone for good. It's the same at 1920 by 1000, and with a double tap. At 1180 by 820, a double tap kicked the still wheel to 15 rpm instead. At five phone and upright tablet sizes, nothing happened.
+
+### For the owner to decide
+
+- **A flower of five petals is offered ten.** Kick once, and swing x = 0.4 sin p, y = 0, with a beat of 0.88 s, for 4.4 s. Each petal is trailed twice, so the plate shows five, and the offer is "Even to 10". That follows README.md's rule for a daisy, but half of the border's petals lie where no slip was.
+- **In a high-contrast theme, you can't see the colors or the pick.** With forced colors emulated, all 20 swatches are the same empty ring, and the picked row has no highlight.
+- **Some wiggles from side to side do get a border,** though README.md's Limits say that none does. After two kicks, x = 0.1 + 0.2 sin p, y = 0.5, with a beat of 0.5 s, for 2.2 s, offers "Even to 4", which is the right count. Of 2,000 slanted and shaky ones, just one was far off, at 9 for 4.7. I saw these by calling the rules.
+
+### What else I tried
+
+- **Leaving and coming back:** Back with and without the browser's page cache, and a tab that was cached or frozen while another trailed and fired. Removing a plate that another tab is asking about. A browser that blocks all storage, which gets a notice and keeps the design on the wheel.
+- **Input and layout:** a pen, two mouse buttons at once, Undo and Redo with the focus on a swatch or in the list, and Undo and K over a fired plate and its question. A click on Recolor, Trace or a row during a stroke, which only ends the stroke. Resizing while a stroke ends or another window edits. Five sizes from 320 by 568 to 2560 by 1300, none of which scrolls sideways.
+- **The rules:** 300 wiggles and 300 daisies from a shaky, bowed hand, in whole pixels, with frames of 4 to 33 ms and with kicks and brakes during the stroke. All but one got an offer, each within 0.6 waves plus 12% of what the beat and the wheel give. None panicked while settling.
+
 ## 2027-01-08, at f791be6
 
 Two bugs, both of which lose work when the browser is short of room. With room to save, I found none.

@@ -175,3 +175,9 @@ pub fn colors_round(tab: BrowserTab, radius: F64, count: Size) -> List<TestColor
     tab.color_at(wheel(), middle + reach * angle.cos(), middle + reach * angle.sin())
   })
 }
+
+// Fills the site's local storage, which holds five million or so characters, but for about `room`.
+pub fn leave_room(tab: BrowserTab, room: Int) {
+  used = (tab.stored(:local, "plate") else "").size + "platefiller".size
+  tab.store(:local, "filler", "x".repeat(5 * 1024 * 1024 - used - room))
+}

@@ -1,5 +1,6 @@
 // The page. rules/ has what is always true, state/ what changes, and paint/ and views/ what shows.
 import widgets/dialog
+import widgets/toasts
 import widgets/tooltips
 import ./rules/plate { Plate }
 import ./rules/samples
@@ -76,6 +77,7 @@ view Page() {
       <Viewer key={viewing.id} viewing={viewing} piece={piece}/>
     }
     <dialog.ConfirmDialog/>
+    <toasts.ToastList/>
     <tooltips.Tooltips/>
   </Room>
 }

@@ -35,6 +35,7 @@ pub action fire() {
 
   claim never uses decoration.wipe except [clear_wheel]
 
+  if decoration.give_way() { return }
   studio.finish_stroke()
   design = decoration.newest()
   if not @can_fire { return }
@@ -46,7 +47,7 @@ pub action fire() {
   await until @records.is_saved
 
   // Anything may have happened in the meantime.
-  if @records.is_saved and decoration.plate == design { clear_wheel() }
+  if @records.is_saved and decoration.newest() == design { clear_wheel() }
 }
 
 // This is a wipe, so that Undo brings the design back to try under another glaze.

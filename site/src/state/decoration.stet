@@ -1,6 +1,8 @@
 // The plate that's on the wheel, the line that's picked, and the offer to even that.
+import json
 import storage
 import extra/undo { History }
+import widgets/toasts
 import ../rules/materials { Nozzle, Slip }
 import ../rules/partner { Partner }
 import ../rules/plate { Plate }
@@ -13,6 +15,11 @@ const fading_ms = 400
 live saved = storage.slot("plate", Plate(:cobalt), on.outside_change: forget_old_plate())
 pub live plate = @saved.value
 pub live is_bare = @plate.marks.is_empty()
+
+// A slot whose save has failed takes no other tab's plate, and its next `set` would erase that. So
+// this tab then looks for one itself, by comparing with what the browser had at the time.
+var stored_at_failure: Plate? = none
+live other_tabs = storage.watch("plate", on.outside_change: give_way())
 
 var history = History<Plate>.new(max_steps: 100)
 pub live can_undo = @history.can_undo()
@@ -45,7 +52,10 @@ pub fn add(stroke: Stroke, slip: Slip, nozzle: Nozzle) {
 }
 
 pub fn dip(ground: Slip) { change(it => it.ground = ground) }
-pub fn wipe() { change(it => it = Plate(it.ground)) }
+
+pub fn wipe() {
+  if not give_way() { change(it => it = Plate(it.ground)) }
+}
 
 pub fn step_back() {
   var earlier = newest()
@@ -92,8 +102,35 @@ pub fn animate(ms: Int) {
 
 // A tab that was frozen may not have heard of another's save, and mustn't write over it.
 pub fn newest() -> Plate {
+  give_way()
   @saved.read_again()
   @plate
+}
+
+// If another tab has saved a plate since this one failed to, this takes that one and returns true.
+pub fn give_way() -> ignorable Bool {
+  if not @saved.has_failed { return false }
+  theirs = stored() else return false
+  if theirs == @stored_at_failure { return false }
+
+  if @plate != @stored_at_failure and @plate != theirs {
+    toasts.show(
+      "Another tab changed the plate, so the changes that couldn't be saved here are gone.",
+      kind: :warning,
+      duration: 0s,
+    )
+  }
+
+  save(theirs)
+  forget_old_plate()
+  true
+}
+
+fn stored() -> Plate? { json.try_decode<Plate>(try Storage.get(:local, "plate")) }
+
+fn save(take next: Plate) {
+  @saved.set(next)
+  if @saved.has_failed { @stored_at_failure = stored() }
 }
 
 fn change(make_change: fn(edit Plate)) {
@@ -115,7 +152,7 @@ fn work_on_pick(work: fn(edit Plate, Int)) -> Bool {
 
 fn put(take next: Plate) {
   if next.marks.size != @plate.marks.size { pick_newest() }
-  @saved.set(next)
+  save(next)
   stop_animating()
 }
 

@@ -56,3 +56,28 @@ test "a design stays on the wheel if the shelf has no room to save it" {
   wait(1s)
   expect shelved(tab) == [] and tab.name_of(wheel()) == "Iron plate with 1 freehand line"
 }
+
+test "removing a plate that the shelf had no room for leaves its design on the wheel" {
+  set_time_limit(120s)
+  tab = open_studio()
+  hold(tab, 0.3, 0.0)
+  tab.set_storage_full(true)
+  tab.click("Fire the plate")
+  wait(1s)
+
+  // The wheel's plate is kept apart from the shelf, and a removal takes no room.
+  tab.set_storage_full(false)
+  remove_plate(tab)
+  expect shelved(tab) == [] and tab.name_of(wheel()) == "Cobalt plate with 1 freehand line"
+  tab.reload()
+  wait(1s)
+  expect shelved(tab) == [] and tab.name_of(wheel()) == "Cobalt plate with 1 freehand line"
+}
+
+// Removes the plate that's been taken down.
+fn remove_plate(tab: BrowserTab) {
+  for button in ["Remove", "Remove it"] {
+    tab.click(button)
+    wait(1s)
+  }
+}

@@ -47,13 +47,13 @@ pub action fire() {
   await until @records.is_saved
 
   // Anything may have happened in the meantime.
-  if @records.is_saved and decoration.newest() == design { clear_wheel() }
+  if @records.is_saved and decoration.newest() == design { clear_wheel(id) }
 }
 
 // This is a wipe, so that Undo brings the design back to try under another glaze.
-fn clear_wheel() {
+fn clear_wheel(id: Str) {
   // A design leaves the wheel only once the shelf has it safe.
-  proved require @records.is_saved
+  proved require @records.is_saved and @records.all.has(id)
 
   decoration.wipe()
 }

@@ -1,5 +1,5 @@
 import test_tabs { BrowserTab, TestColor, css, wait }
-import ../potter { fire, hold, open_studio, shelved, wheel }
+import ../potter { fire, hold, open_studio, saved_plate, shelved, wheel }
 
 with test_tabs
 
@@ -80,4 +80,28 @@ fn remove_plate(tab: BrowserTab) {
     tab.click(button)
     wait(1s)
   }
+}
+
+type Removal = unsaved_plate | older_plate | in_other_tab
+
+test "no removal changes the wheel after a failed firing, and a firing with room still clears it" {
+  set_time_limit(240s)
+  (removal, frees_room) = (each(Removal.all), each(true, false))
+  tab = open_studio()
+  hold(tab, 0.3, 0.0)
+  fire(tab)
+  hold(tab, -0.3, 0.0)
+  design = saved_plate(tab)
+  tab.set_storage_full(true)
+  fire(tab)
+  tab.set_storage_full(not frees_room)
+
+  remover = if removal == :in_other_tab { open_studio() } else { tab }
+  remover.click(if removal == :unsaved_plate { "Plate 2" } else { "Plate 1" })
+  remove_plate(remover)
+  expect saved_plate(tab) == design and tab.name_of(wheel()) == design.describe()
+
+  tab.set_storage_full(false)
+  fire(tab)
+  expect tab.name_of(wheel()) == "Cobalt plate with no decoration"
 }

@@ -47,7 +47,7 @@ pub action fire() {
   await until @records.is_saved
 
   // Anything may have happened in the meantime.
-  if @records.is_saved and decoration.newest() == design { clear_wheel(id) }
+  if decoration.newest() == design and @records.is_saved and is_own(id) { clear_wheel(id) }
 }
 
 // This is a wipe, so that Undo brings the design back to try under another glaze.
@@ -72,6 +72,8 @@ pub action ask_to_remove(id: Text) {
   )
 
   if is_sure {
+    // A firing that found no room is still waiting, and would clear the wheel if this made some.
+    fire.stop()
     @records.remove(id)
     put_back()
   }

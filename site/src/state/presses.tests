@@ -1,0 +1,67 @@
+import test_tabs { BrowserTab, css, wait }
+import ../potter { fire, hold, lines, open_studio, point, speed, wheel }
+
+with test_tabs
+
+type Device = mouse | finger
+
+// A place is in pixels from the top left corner of the window.
+data Place { x: F64, y: F64 }
+
+fn middle_of(tab: BrowserTab, target: Str) -> Place {
+  box = tab.bounding_box(target)
+  Place { x: box.x + box.width / 2.0, y: box.y + box.height / 2.0 }
+}
+
+// Presses on whatever is there.
+fn press_down(tab: BrowserTab, device: Device, place: Place) {
+  front =
+    [css("dialog.confirm"), css("dialog")].first_where(it => tab.is_visible(it)) else css("html")
+  box = tab.bounding_box(front)
+  if device == :finger {
+    return tab.finger_down(front, place.x - box.x, place.y - box.y)
+  }
+
+  tab.point_at(front, place.x - box.x, place.y - box.y)
+  tab.pointer_down()
+}
+
+fn let_go(tab: BrowserTab, device: Device) {
+  if device == :finger { tab.finger_up() } else { tab.pointer_up() }
+}
+
+// The second half lands a little way from the first, as a real hand's does.
+fn press_twice(tab: BrowserTab, device: Device, place: Place) {
+  slip = if device == :finger { 15.0 } else { 2.0 }
+  for half in [place, Place { ..place, x: place.x + slip }] {
+    press_down(tab, device, half)
+    wait(60ms)
+    let_go(tab, device)
+    wait(140ms)
+  }
+}
+
+test "a double click or tap on Remove it leaves the wheel alone, but counts twice on the wheel" {
+  set_time_limit(240s)
+  ((width, height), device) = (each((1366, 800), (1920, 1000), (1180, 820)), each(Device.all))
+  tab = open_studio()
+  tab.resize(width, height)
+  hold(tab, 0.3, 0.0)
+  fire(tab)
+  for x in [-0.5, -0.3, -0.1] { hold(tab, x, 0.3) }
+  for button in ["Undo", "Plate 1", "Remove"] {
+    tab.click(button)
+    wait(600ms)
+  }
+
+  press_twice(tab, device, middle_of(tab, "Remove it"))
+  expect not tab.is_visible("Plate 1") and lines(tab).size == 2 and speed(tab) == "0 rpm"
+  tab.click("Redo")
+  expect lines(tab).size == 3
+
+  plate = middle_of(tab, wheel())
+  press_twice(tab, device, plate)
+  expect lines(tab).size == 5
+  press_twice(tab, device, Place { ..plate, y: plate.y - 0.46 * tab.bounding_box(wheel()).height })
+  expect lines(tab).size == 5 and speed(tab) == "30 rpm"
+}

@@ -1,5 +1,7 @@
 import test_tabs { BrowserTab, css, wait }
-import ../potter { fire, hold, lines, open_studio, point, speed, wheel }
+import ../potter {
+  fire, hold, lay_out, line, lines, open_studio, put_down_trailer, speed, stop_wheel, wheel,
+}
 
 with test_tabs
 
@@ -33,7 +35,7 @@ fn let_go(tab: BrowserTab, device: Device) {
 // The second half lands a little way from the first, as a real hand's does.
 fn press_twice(tab: BrowserTab, device: Device, place: Place) {
   slip = if device == :finger { 15.0 } else { 2.0 }
-  for half in [place, Place { ..place, x: place.x + slip }] {
+  for half in [place, Place { ..place, y: place.y - slip }] {
     press_down(tab, device, half)
     wait(60ms)
     let_go(tab, device)
@@ -64,4 +66,50 @@ test "a double click or tap on Remove it leaves the wheel alone, but counts twic
   expect lines(tab).size == 5
   press_twice(tab, device, Place { ..plate, y: plate.y - 0.46 * tab.bounding_box(wheel()).height })
   expect lines(tab).size == 5 and speed(tab) == "30 rpm"
+}
+
+test "a double press that closes anything does nothing to the wheel beneath" {
+  set_time_limit(240s)
+  device = each(Device.all)
+  tab = open_studio()
+
+  // In this window the flywheel lies under each of these buttons.
+  tab.resize(320, 340)
+  tab.set_storage_full(true)
+  for (opener, closer) in [
+    ("Help", "Close"), ("Lace", "Back to the wheel"), ("Iron plate", "Dismiss"),
+  ] {
+    tab.focus(opener)
+    tab.hover(css("h1"))
+    tab.press("space")
+    tab.focus(closer)
+    wait(600ms)
+    place = middle_of(tab, closer)
+    press_twice(tab, device, place)
+    expect not tab.is_visible(closer) and lines(tab) == [] and speed(tab) == "0 rpm"
+
+    // Once there's been time to see it, a press in the same place counts.
+    wait(500ms)
+    press_twice(tab, device, place)
+    expect speed(tab) == "30 rpm"
+    stop_wheel(tab)
+  }
+}
+
+test "a double press beside Help closes it, and does nothing to any control beneath" {
+  set_time_limit(240s)
+  device = each(Device.all)
+  tab = open_studio()
+  tab.resize(1366, 800)
+  lay_out(tab, "border wiggle")
+  for control in [
+    line(1), "Even to 11", "Sponge", "Show me", "Rust slip", "Iron plate", "Wipe", "Fire the plate",
+  ] {
+    (before, place) = (tab.screen(), middle_of(tab, control))
+    tab.press_in("Help", "enter")
+    press_twice(tab, device, place)
+    put_down_trailer(tab)
+    wait(1s)
+    expect tab.screen() == before
+  }
 }

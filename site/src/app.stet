@@ -10,6 +10,7 @@ import ./state/decoration
 import ./state/demonstration
 import ./state/keyboard
 import ./state/pointer
+import ./state/presses
 import ./state/studio
 import ./views/coach { Choice, Coach }
 import ./views/kiln { Kiln }
@@ -52,6 +53,8 @@ claim never uses Plate.add_partner except [Rework]
 claim before decoration.step_back() { studio.finish_stroke called }
 
 view Page() {
+  task guard_presses { presses.guard() }
+
   <Room>
     <div class="studio">
       <header>

@@ -73,18 +73,18 @@ test "a double press that closes anything does nothing to the wheel beneath" {
   device = each(Device.all)
   tab = open_studio()
 
-  // In this window the flywheel lies under each of these buttons.
+  // In this window the flywheel lies under each of these buttons, this far from the left.
   tab.resize(320, 340)
   tab.set_storage_full(true)
-  for (opener, closer) in [
-    ("Help", "Close"), ("Lace", "Back to the wheel"), ("Iron plate", "Dismiss"),
+  for (opener, closer, x) in [
+    ("Help", "Close", 72.0), ("Lace", "Back to the wheel", 89.0), ("Iron plate", "Dismiss", 245.0),
   ] {
     tab.focus(opener)
     tab.hover(css("h1"))
     tab.press("space")
     tab.focus(closer)
     wait(600ms)
-    place = middle_of(tab, closer)
+    place = Place { ..middle_of(tab, closer), x }
     press_twice(tab, device, place)
     expect not tab.is_visible(closer) and lines(tab) == [] and speed(tab) == "0 rpm"
 

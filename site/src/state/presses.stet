@@ -1,0 +1,63 @@
+// Stops a press from reaching something that the potter didn't see under it.
+import browser
+
+// The second half of a double press begins this soon after the first ends, and this near to it.
+const double_press_time = 500ms
+const mouse_slip_pixels = 8.0
+const finger_slip_pixels = 40.0
+
+data Press { target: Element, x: F64, y: F64 }
+
+// The presses that count, by pointer, and the last of them to end, while it could have a second
+// half.
+var held = Map<Int, Press>()
+var last: Press? = none
+
+// A click follows the end of its press.
+var may_click = true
+
+// These listeners hear each event before any handler on the page does.
+pub fn guard() {
+  document.on_pointerdown(event => begin(event), capture: true)
+  document.on_pointerup(event => end(event), capture: true)
+  document.on_pointercancel(event => _ = @held.swap_remove(event.pointer_id), capture: true)
+  document.on_click(event => click(event), capture: true)
+}
+
+fn begin(event: browser.PointerEvent) {
+  if follows_closing(event) { return drop(event) }
+  target = event.target_element else return
+  @held[event.pointer_id] = Press { target, x: event.client_x, y: event.client_y }
+}
+
+fn end(event: browser.PointerEvent) {
+  press = @held.swap_remove(event.pointer_id)
+  @may_click = press is not none
+  if press is some(ended) { remember(ended) }
+}
+
+action remember(press: Press) {
+  restart if running
+
+  @last = press
+  await sleep(double_press_time)
+  @last = none
+}
+
+fn click(event: browser.PointerEvent) {
+  is_by_key = event.detail == 0
+  if not is_by_key and not @may_click { drop(event) }
+}
+
+// Whether this is the second half of a double press, whose first half was on something that's gone.
+fn follows_closing(event: browser.PointerEvent) -> Bool {
+  first = @last else return false
+  slip = if event.pointer_type == "mouse" { mouse_slip_pixels } else { finger_slip_pixels }
+  (event.client_x - first.x).hypot(event.client_y - first.y) <= slip
+    and not first.target.check_visibility()
+}
+
+fn drop(event: browser.PointerEvent) {
+  event.prevent_default()
+  event.stop_propagation()
+}

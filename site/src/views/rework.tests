@@ -2,6 +2,7 @@ import json
 import test_tabs { BrowserTab, TestColor, css, wait }
 import ../potter {
   color, dab, follow, is_cream, lay_out, line, lines, open_studio, pick, point, saved_plate, speed,
+  wheel,
 }
 import ../rules/plate { Mark, Plate }
 import ../rules/polar { Spot }
@@ -277,4 +278,33 @@ test "the help explains picking, and each of the six buttons" {
   explained = tab.texts(css("dialog b"))
   expect explained.has("Pick any line") and buttons.all(button => explained.has(button))
   expect tab.bounding_box(css("dialog h2")).y >= 0.0
+}
+
+test "a press that begins on the disabled Sponge removes no line, though its stroke ends" {
+  set_time_limit(120s)
+  tab = open_studio()
+  tab.resize(1366, 800)
+  for slip in ["Cream", "Rust"] { dab(tab, slip) }
+  tab.click("Sage slip")
+  pick(tab, 1)
+  tab.click("Kick")
+  tab.focus(wheel())
+  tab.key_down("space")
+  wait(1s)
+  tab.hover("Sponge")
+  tab.pointer_down()
+  tab.pointer_up()
+  tab.key_up("space")
+  expect lines(tab) == ["Cream, freehand", "Rust, freehand", "[Sage, freehand]"]
+  before = saved_plate(tab)
+
+  tab.click("Show me")
+  wait(1s)
+  tab.hover("Sponge")
+  tab.pointer_down()
+  wait(4s)
+  tab.pointer_up()
+  expect lines(tab).size == 4
+  tab.click("Sponge")
+  expect saved_plate(tab) == before
 }

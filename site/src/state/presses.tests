@@ -1,6 +1,7 @@
 import test_tabs { BrowserTab, css, wait }
 import ../potter {
-  fire, hold, lay_out, line, lines, open_studio, put_down_trailer, speed, stop_wheel, wheel,
+  fire, hold, lay_out, line, lines, open_studio, put_down_trailer, saved_plate, speed, stop_wheel,
+  wheel,
 }
 
 with test_tabs
@@ -112,4 +113,49 @@ test "a double press beside Help closes it, and does nothing to any control bene
     wait(1s)
     expect tab.screen() == before
   }
+}
+
+// Holds a press on a disabled control while these keys end Show me's stroke and enable it.
+fn expect_no_effect(tab: BrowserTab, device: Device, control: Str, keys: [Str]) {
+  tab.click("Show me")
+  expect tab.is_disabled(control)
+  press_down(tab, device, middle_of(tab, control))
+  for key in keys { tab.press(key) }
+  expect tab.is_enabled(control)
+  before = (tab.screen(), saved_plate(tab))
+  let_go(tab, device)
+  expect (tab.screen(), saved_plate(tab)) == before
+  wait(600ms)
+}
+
+test "a press that begins on any disabled control does nothing, though it's enabled by the end" {
+  set_time_limit(240s)
+  device = each(Device.all)
+  tab = open_studio()
+  tab.resize(1366, 800)
+  for control in ["Wipe", "Fire the plate"] {
+    expect_no_effect(tab, device, control, ["ctrl+z", "ctrl+shift+z"])
+    tab.click("Undo")
+  }
+
+  lay_out(tab, "border border")
+  for control in [
+    "Redo", line(1), "Recolor", "Sponge", "Echo out", "Echo in", "Braid", "Trace",
+    css(".same-speed"),
+  ] {
+    expect_no_effect(tab, device, control, ["ctrl+z", "k"])
+  }
+}
+
+test "a press that begins before a button appears doesn't land on it" {
+  set_time_limit(120s)
+  device = each(Device.all)
+  tab = open_studio()
+  lay_out(tab, "wiggle")
+  place = middle_of(tab, "Even to 11")
+  tab.click("Show me")
+  press_down(tab, device, place)
+  tab.press("ctrl+z")
+  let_go(tab, device)
+  expect tab.is_visible("Even to 11") and lines(tab) == ["[Cream, freehand]"]
 }

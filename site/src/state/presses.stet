@@ -6,15 +6,16 @@ const double_press_time = 500ms
 const mouse_slip_pixels = 8.0
 const finger_slip_pixels = 40.0
 
-data Press { target: Element, x: F64, y: F64 }
+// `enabled` has the controls that were on the page, and enabled, as it began.
+data Press { target: Element, x: F64, y: F64, enabled: List<Element> }
 
 // The presses that count, by pointer, and the last of them to end, while it could have a second
 // half.
 var held = Map<Int, Press>()
 var last: Press? = none
 
-// A click follows the end of its press.
-var may_click = true
+// A click follows the end of its press, and may only reach one of these controls.
+var clickable = List<Element>()
 
 // These listeners hear each event before any handler on the page does.
 pub fn guard() {
@@ -27,13 +28,15 @@ pub fn guard() {
 fn begin(event: browser.PointerEvent) {
   if follows_closing(event) { return drop(event) }
   target = event.target_element else return
-  @held[event.pointer_id] = Press { target, x: event.client_x, y: event.client_y }
+  enabled = document.query_selector_all(":enabled")
+  @held[event.pointer_id] = Press { target, x: event.client_x, y: event.client_y, enabled }
 }
 
 fn end(event: browser.PointerEvent) {
-  press = @held.swap_remove(event.pointer_id)
-  @may_click = press is not none
-  if press is some(ended) { remember(ended) }
+  @clickable = []
+  press = @held.swap_remove(event.pointer_id) else return
+  @clickable = copy press.enabled
+  remember(press)
 }
 
 action remember(press: Press) {
@@ -44,9 +47,12 @@ action remember(press: Press) {
   @last = none
 }
 
+// The browser only asks whether a control is enabled at the end of a press, and gives a tap to
+// whatever is under the finger by then.
 fn click(event: browser.PointerEvent) {
+  control = event.target_element?.closest("button, input") else return
   is_by_key = event.detail == 0
-  if not is_by_key and not @may_click { drop(event) }
+  if not is_by_key and not @clickable.has(control) { drop(event) }
 }
 
 // Whether this is the second half of a double press, whose first half was on something that's gone.

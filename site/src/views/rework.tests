@@ -280,6 +280,14 @@ test "the help explains picking, and each of the six buttons" {
   expect tab.bounding_box(css("dialog h2")).y >= 0.0
 }
 
+// Pointing at the button itself would wait for it to be enabled.
+fn press_disabled(tab: BrowserTab, button: Str) {
+  (box, group) = (tab.bounding_box(button), tab.bounding_box(css(".rework")))
+  tab.point_at(css(".rework"), box.x - group.x + 20.0, box.y - group.y + 10.0)
+  expect tab.is_disabled(button)
+  tab.pointer_down()
+}
+
 test "a press that begins on the disabled Sponge removes no line, though its stroke ends" {
   set_time_limit(120s)
   tab = open_studio()
@@ -291,8 +299,7 @@ test "a press that begins on the disabled Sponge removes no line, though its str
   tab.focus(wheel())
   tab.key_down("space")
   wait(1s)
-  tab.hover("Sponge")
-  tab.pointer_down()
+  press_disabled(tab, "Sponge")
   tab.pointer_up()
   tab.key_up("space")
   expect lines(tab) == ["Cream, freehand", "Rust, freehand", "[Sage, freehand]"]
@@ -300,8 +307,7 @@ test "a press that begins on the disabled Sponge removes no line, though its str
 
   tab.click("Show me")
   wait(1s)
-  tab.hover("Sponge")
-  tab.pointer_down()
+  press_disabled(tab, "Sponge")
   wait(4s)
   tab.pointer_up()
   expect lines(tab).size == 4

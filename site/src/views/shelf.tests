@@ -1,5 +1,7 @@
-import test_tabs { BrowserTab, TestColor, css, wait }
-import ../potter { fire, hold, open_studio, saved_plate, shelved, wheel }
+import json
+import test_tabs { BrowserTab, TestColor, becomes_true, css, wait }
+import ../potter { fire, hold, lay_out, open_studio, saved_plate, shelved, wheel }
+import ../rules/piece { Piece }
 
 with test_tabs
 
@@ -104,4 +106,48 @@ test "no removal changes the wheel after a failed firing, and a firing with room
   tab.set_storage_full(false)
   fire(tab)
   expect tab.name_of(wheel()) == "Cobalt plate with no decoration"
+}
+
+fn open_long_shelf(plates: Int) -> BrowserTab {
+  tab = open_studio()
+  tab.resize(1366, 800)
+  lay_out(tab, "border")
+  plate = saved_plate(tab)
+  for number in 1..=plates {
+    tab.store_file("shelf/{number}", json.encode(Piece { number, glaze: :clear, plate }).bytes)
+  }
+
+  tab.reload()
+  expect becomes_true(5s, () => tab.count(css(".shelf li")) == plates + 4)
+  tab
+}
+
+// A canvas is given its size when it's painted.
+fn pictures(tab: BrowserTab) -> Int { tab.count(css(".shelf canvas[width]")) }
+
+// Each picture holds up the wheel for a frame or more, which a page test can't time but can count.
+test "however long the shelf, it paints only what's in view, and nothing during a stroke" {
+  set_time_limit(240s)
+  plates = each(30, 200)
+  tab = open_long_shelf(plates)
+  wait(20s)
+  expect pictures(tab) == 10
+
+  tab.click("Show me")
+  tab.scroll_by(css(".shelf"), 100_000.0, 0.0)
+  wait(4s)
+  expect pictures(tab) == 10 and tab.is_disabled("Sponge")
+
+  // The wheel needn't stop first.
+  wait(2s)
+  expect pictures(tab) == 20 and color_on_shelf(tab, plates, 0.0).b > 100
+}
+
+test "every plate on a long shelf shows its picture when it's scrolled to" {
+  set_time_limit(240s)
+  tab = open_long_shelf(30)
+  for place in 1..=34 {
+    tab.focus(css(".shelf li:nth-child({place}) button"))
+    expect becomes_true(2s, () => color_on_shelf(tab, place, 0.0).a == 255)
+  }
 }

@@ -62,8 +62,7 @@ async function reload() {
   await sleep(1000);
 }
 
-// Kicks and wiggles, without waiting for the page, as a hand doesn't. Gives the offer or the
-// advice, and the frames a second.
+// Kicks and wiggles. Gives the offer or the advice, and the frames a second.
 async function wiggle() {
   const box = await inPage(() => document.querySelector("#wheel").getBoundingClientRect().toJSON());
   const mouse = (type, ms) => send("Input.dispatchMouseEvent", {
@@ -84,9 +83,10 @@ async function wiggle() {
     return count;
   });
 
-  mouse("mousePressed", 0);
-  for (const start = performance.now(); performance.now() - start < 4400; await sleep(8)) {
-    mouse("mouseMoved", performance.now() - start);
+  // Each move is awaited, since a real mouse gives the page only one in a frame.
+  await mouse("mousePressed", 0);
+  for (const start = performance.now(); performance.now() - start < 4400; ) {
+    await mouse("mouseMoved", performance.now() - start);
   }
 
   await mouse("mouseReleased", 4400);

@@ -5,16 +5,17 @@ import ../paint/sheet { Sheet }
 import ../paint/trail { daylight }
 import ../rules/piece { Piece }
 import ../state/collection
+import ../state/studio
 
 const thumbnail_pixels = 256
 
 pub view Shelf() {
   <ul class="shelf" aria-label="Shelf" tabindex="-1">
-    for place, id in collection.ids key id {
+    for id in collection.ids key id {
       piece = collection.piece(id) else continue
       <li>
         <button class="plain" on.click={collection.take_down(id)}>
-          <canvas on.mount={await paint_in_turn(element, piece, place)}></canvas>
+          <Thumbnail piece={piece}/>
           <span>{piece.title()}</span>
         </button>
       </li>
@@ -22,9 +23,28 @@ pub view Shelf() {
   </ul>
 }
 
-// Plates are painted one after another, so that a long shelf doesn't hold up the page.
-fn paint_in_turn(canvas: HTMLCanvasElement, piece: Piece, place: Int) {
-  await sleep(40ms * place)
-  surface = fired.surface_of(piece, thumbnail_pixels)
-  fired.show(Sheet.on(canvas, thumbnail_pixels, 1.0), surface, daylight)
+// Painting a plate holds up the wheel for a few frames, which would spoil a stroke's rhythm. So
+// plates are painted one at a time, between strokes, and only once the shelf is scrolled to them.
+view Thumbnail(piece: Piece) {
+  var is_in_view = false
+
+  fn paint_in_turn(canvas: HTMLCanvasElement) {
+    IntersectionObserver(
+      entries => for entry in entries { @is_in_view = entry.is_intersecting },
+      root: canvas.closest("ul"),
+    ).observe(canvas)
+
+    await until @is_in_view and not studio.is_trailing and not rest.running
+    surface = fired.surface_of(piece, thumbnail_pixels)
+    fired.show(Sheet.on(canvas, thumbnail_pixels, 1.0), surface, daylight)
+    rest()
+  }
+
+  <canvas on.mount={await paint_in_turn(element)}></canvas>
+}
+
+action rest() {
+  restart if running
+
+  await sleep(40ms)
 }

@@ -122,8 +122,9 @@ fn open_long_shelf(plates: Int) -> BrowserTab {
   tab
 }
 
-// A canvas is given its size when it's painted.
-fn pictures(tab: BrowserTab) -> Int { tab.count(css(".shelf canvas[width]")) }
+// A canvas is given its size when it's painted. The samples are left out, since they're in view
+// until the shelf has loaded.
+fn pictures(tab: BrowserTab) -> Int { tab.count(css(".shelf li:nth-last-child(n+5) [width]")) }
 
 // Each picture holds up the wheel for a frame or more, which a page test can't time but can count.
 test "however long the shelf, it paints only what's in view, and nothing during a stroke" {
@@ -140,7 +141,12 @@ test "however long the shelf, it paints only what's in view, and nothing during 
 
   // The wheel needn't stop first.
   wait(2s)
-  expect pictures(tab) == 20 and color_on_shelf(tab, plates, 0.0).b > 100
+  expect pictures(tab) == 16 and color_on_shelf(tab, plates, 0.0).b > 100
+
+  // Plates that come into view together take turns, so the wheel has frames between them.
+  tab.scroll_by(css(".shelf"), -1_400.0, 0.0)
+  expect becomes_true(2s, () => pictures(tab) > 16)
+  expect pictures(tab) <= 19
 }
 
 test "every plate on a long shelf shows its picture when it's scrolled to" {

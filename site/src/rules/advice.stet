@@ -1,5 +1,6 @@
 // What the page says about the line that's picked, or about what to try next.
 import ./border { offer_for }
+import ./daisy { enters_middle }
 import ./partner { Partner }
 import ./plate { Mark }
 import ./polar { turn }
@@ -59,10 +60,26 @@ fn after(stroke: Stroke) -> Advice {
       return say("All the way round", "For petals, wiggle toward the rim and back as you go.")
     }
 
-    return say("Left as drawn", reason(miss, stroke.last_rpm >= enough_rpm))
+    was_turning = stroke.last_rpm >= enough_rpm
+    if may_be_aim(miss, was_turning) and enters_middle(stroke) {
+      return say(
+        "Left as drawn",
+        "That was hard to follow near the center. "
+          + "At a steady beat, stay clear of it, or swing equally far past it each way.",
+      )
+    }
+
+    return say("Left as drawn", reason(miss, was_turning))
   }
 
   say("Kept as drawn", "It stays just as your hand made it.")
+}
+
+// Near the center, a steady hand that's a little off its aim can be taken for any of these.
+table may_be_aim(miss: Miss, was_turning: Bool) -> Bool {
+  :unsteady or :circling or :side_to_side | _    => true
+  :not_turning                            | true => true
+  _                                       | _    => false
 }
 
 table reason(miss: Miss, was_turning: Bool) -> Str {

@@ -102,6 +102,16 @@ fn pass_through(swing: [Sample]) -> Pass? {
   steps.filter(pass => pass.radius <= middle).min_by(pass => pass.radius)
 }
 
+// Whether the hand came within 0.1 of the center at any time, in a daisy or any other stroke.
+pub fn enters_middle(stroke: Stroke) -> Bool {
+  hand = stroke.in_room(0, stroke.samples.size - 1)
+  for i, sample in hand {
+    if nearest_between(hand[max(i - 1, 0)], sample).radius <= middle { return true }
+  }
+
+  false
+}
+
 // The hand is quickest in the middle, and may cross all of it between two samples.
 fn nearest_between(before: Sample, after: Sample) -> Pass {
   (from, to) = (before.spot().point(), after.spot().point())

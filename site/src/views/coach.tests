@@ -168,6 +168,26 @@ test "circles round the center are told to move to one side" {
   ]
 }
 
+test "a wiggle that overshoots the center is told about its aim, in a card of the usual size" {
+  set_time_limit(120s)
+  tab = open_studio()
+  tab.set_frame_rate(20)
+  tab.click("Kick")
+  follow(tab, 500, 4_500, p => (0.2 + 0.3 * p.sin(), 0.01))
+  expect advice(tab) == [
+    "Left as drawn",
+    "That was hard to follow near the center. At a steady beat, stay clear of it, or swing equally far past it each way.",
+  ]
+
+  for (width, height) in [(320, 568), (1366, 800)] {
+    tab.resize(width, height)
+    card = tab.bounding_box(css(".coach"))
+    tab.press("ctrl+z")
+    expect tab.bounding_box(css(".coach")).height == card.height
+    tab.press("ctrl+shift+z")
+  }
+}
+
 test "the advice leads from the kick to a rhythm, which five wiggles are enough for" {
   set_time_limit(120s)
   tab = open_studio()

@@ -35,7 +35,9 @@ pub action fire() {
 
   claim never uses decoration.wipe except [clear_wheel]
 
+  // The plate that was on show has just been given up, and nobody has seen the one in its place.
   if decoration.give_way() { return }
+
   studio.finish_stroke()
   design = decoration.newest()
   if not @can_fire { return }

@@ -9,9 +9,10 @@ const finger_slip_pixels = 40.0
 // `enabled` has the controls that were on the page, and enabled, as it began.
 data Press { target: Element, x: F64, y: F64, enabled: List<Element> }
 
-// The presses that count, by pointer, and the last of them to end, while it could have a second
-// half.
+// The presses that are under way and weren't dropped, by pointer.
 var held = Map<Int, Press>()
+
+// The last one to end, for as long as it could have a second half.
 var last: Press? = none
 
 // A click follows the end of its press, and may only reach one of these controls.

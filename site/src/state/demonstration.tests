@@ -1,5 +1,5 @@
-import test_tabs { BrowserTab, wait }
-import ../potter { advice, hold, open_studio, speed, wheel }
+import test_tabs { BrowserTab, css, wait }
+import ../potter { advice, hold, open_studio, saved_plate, speed, stop_wheel, wheel }
 
 with test_tabs
 
@@ -11,6 +11,28 @@ test "each demonstration ends with an offer, whatever the wheel was doing" {
     tab.click("Show me")
     wait(5s)
     expect advice(tab)[0] == "Close the border?"
+  }
+}
+
+test "Show me trails petals by the rim, loops halfway out and petals by the center, by turns" {
+  set_time_limit(240s)
+  tab = open_studio()
+  tab.resize(1366, 800)
+  tab.set_frame_rate(20)
+  for i, (radius, has_loops, fewest, most) in [
+    (0.8, false, 14, 15), (0.5, true, 11, 12), (0.2, false, 8, 8), (0.8, false, 14, 15),
+  ] {
+    tab.click("Show me")
+    wait(4_500ms)
+    stop_wheel(tab)
+    line = saved_plate(tab).marks[i].line
+    offer = line.offer() else panic("the ghost keeps a beat")
+    expect fewest <= offer.border.waves <= most
+    expect tab.texts(css(".choices .primary")) == ["Even to {offer.border.waves}"]
+
+    spots = line.spots()
+    expect (F64(spots.sum(spot => spot.radius) / spots.size) / 10_000.0).is_near(radius, 0.05)
+    expect (spots != spots.sorted_by(spot => spot.angle)) == has_loops
   }
 }
 

@@ -1,7 +1,7 @@
 import test_tabs { BrowserTab, css, wait }
 import ../potter {
   fire, hold, lay_out, line, lines, open_studio, put_down_trailer, saved_plate, speed, stop_wheel,
-  wheel,
+  the_wiggle, wheel,
 }
 
 with test_tabs
@@ -67,6 +67,43 @@ test "a double click or tap on Remove it leaves the wheel alone, but counts twic
   expect lines(tab).size == 5
   press_twice(tab, device, Place { ..plate, y: plate.y - 0.46 * tab.bounding_box(wheel()).height })
   expect lines(tab).size == 5 and speed(tab) == "30 rpm"
+}
+
+test "a second click after Remove it counts if it's over 8 pixels away or half a second later" {
+  set_time_limit(240s)
+  (pause, left, dots) = each((100ms, 6.0, 0), (100ms, 12.0, 1), (700ms, 0.0, 1))
+  tab = open_studio()
+  tab.resize(1366, 800)
+  hold(tab, 0.3, 0.0)
+  fire(tab)
+  for button in ["Plate 1", "Remove"] {
+    tab.click(button)
+    wait(600ms)
+  }
+
+  place = middle_of(tab, "Remove it")
+  press_down(tab, :mouse, place)
+  let_go(tab, :mouse)
+  wait(pause)
+  press_down(tab, :mouse, Place { ..place, x: place.x - left })
+  let_go(tab, :mouse)
+  expect not tab.is_visible("Plate 1") and lines(tab).size == dots
+}
+
+test "a double click counts twice on Kick, Echo in, Undo and Redo" {
+  set_time_limit(240s)
+  tab = open_studio()
+  tab.resize(1366, 800)
+  tab.double_click("Kick")
+  expect speed(tab) == "30 rpm"
+
+  stop_wheel(tab)
+  the_wiggle(tab)
+  tab.click("Even to 11")
+  for (button, count) in [("Echo in", 3), ("Undo", 1), ("Redo", 3)] {
+    tab.double_click(button)
+    expect lines(tab).size == count
+  }
 }
 
 test "a double press that closes anything does nothing to the wheel beneath" {

@@ -1,6 +1,6 @@
 import test_tabs { BrowserTab, TestColor, css, wait }
 import ../potter {
-  advice, colors_round, cream_round, follow, hold, is_cream, make_petals, open_studio, point,
+  advice, colors_round, cream_round, follow, hold, is_cream, make_petals, open_studio, point, speed,
   start_wiggle, stop_wheel, wheel, wiggle,
 }
 
@@ -16,8 +16,11 @@ fn runs(round: [Bool]) -> Int {
   count
 }
 
-fn sketch_points(tab: BrowserTab, button: Str) -> List<Text> {
-  points = tab.attribute(css(".choices {button} polyline"), "points") else panic("no sketch")
+const keep_button = ".choices button:first-child"
+const even_button = ".choices .primary"
+
+fn sketch_points(tab: BrowserTab, holder: Str) -> List<Text> {
+  points = tab.attribute(css("{holder} polyline"), "points") else panic("no sketch")
   points.words().list().map(word => "{word}")
 }
 
@@ -65,10 +68,27 @@ test "the offer's sketches show the open stroke and the closed border" {
   set_time_limit(120s)
   tab = open_studio()
   make_petals(tab)
-  (drawn, evened) = (sketch_points(tab, "button:first-child"), sketch_points(tab, ".primary"))
+  (drawn, evened) = (sketch_points(tab, keep_button), sketch_points(tab, even_button))
   expect drawn.first() != drawn.last() and evened.first() == evened.last()
   expect runs(drawn.map(point => distance(point) > 83.0)) == 6
   expect runs(evened.map(point => distance(point) > 83.0)) == 10
+}
+
+fn farthest(tab: BrowserTab, holder: Str) -> F64 {
+  var found = 0.0
+  for point in sketch_points(tab, holder) { found = max(found, distance(point)) }
+  found
+}
+
+test "the offer's sketches are enlarged to fill their frames, and the list's isn't" {
+  set_time_limit(240s)
+  tab = open_studio()
+  tab.resize(1366, 800)
+  tab.set_frame_rate(20)
+  tab.click("Kick")
+  follow(tab, 740, 4_450, p => (0.4 * p.sin(), 0.01 * p.cos()))
+  for button in [keep_button, even_button] { expect farthest(tab, button).is_near(95.0, 0.1) }
+  expect farthest(tab, "#lines").is_near(38.0, 1.0)
 }
 
 test "an offer can be turned down, and the next stroke gets its own" {
@@ -126,6 +146,35 @@ test "a wiggle with no steady rhythm gets no offer" {
   expect advice(tab)[0] == "Left as drawn" and advice(tab)[1].contains("no steady rhythm")
   tab.press("e")
   expect tab.name_of(wheel()) == "Cobalt plate with 1 freehand line"
+}
+
+type Misfit = too_short | too_crowded | too_slow
+
+test "a wiggle that's too short, too crowded or too slow for the wheel is told which" {
+  set_time_limit(240s)
+  misfit = each(Misfit.all)
+  (kicks, beat_ms, duration_ms, reason) = match misfit {
+    :too_short =>
+      (1, 400, 1_200, "For a border, wiggle in and out five times or more while the wheel turns.")
+    :too_crowded =>
+      (1, 200, 2_000, "Those waves are too crowded for a border. Give the wheel a kick.")
+    :too_slow =>
+      (4, 3_000, 13_500, "The wheel is too fast for waves that slow. Brake, or wiggle faster.")
+  }
+
+  tab = open_studio()
+  tab.resize(1366, 800)
+  tab.set_frame_rate(4)
+  for _ in 0..kicks { tab.click("Kick") }
+  if misfit == :too_crowded {
+    for _ in 0..2 { tab.click("Brake") }
+    wait(15s)
+    expect speed(tab) == "2 rpm"
+  }
+
+  if misfit != :too_slow { tab.set_frame_rate(20) }
+  follow(tab, beat_ms, duration_ms, p => (0.7 + 0.1 * p.sin(), 0.0))
+  expect advice(tab) == ["Left as drawn", reason]
 }
 
 test "a wiggle on a still wheel is told to kick" {

@@ -107,6 +107,31 @@ test "a plate is removed only after a yes" {
   expect shelved(tab) == ["Plate 3", "Plate 2"]
 }
 
+test "each sample's caption says what's on it" {
+  set_time_limit(120s)
+  tab = open_studio()
+  tab.resize(1366, 800)
+  for (name, description) in [
+    (
+      "Harvest",
+      "Iron plate with 3 freehand lines and 3 borders of 18 and 8 waves, under honey glaze.",
+    ),
+    (
+      "Lace",
+      "Cobalt plate with 3 freehand lines and borders of 17, 26 and 8 waves, under clear glaze.",
+    ),
+    ("Dahlia", "Cream plate with 2 freehand lines and 2 borders of 15 waves, under clear glaze."),
+    (
+      "Tide Pool",
+      "Sage plate with 1 freehand line and 2 borders of 12 waves, under celadon glaze.",
+    ),
+  ] {
+    tab.click(name)
+    expect caption(tab) == [name, description]
+    tab.click("Back to the wheel")
+  }
+}
+
 test "a sample can be saved as a picture, but not removed" {
   tab = open_studio()
   tab.click("Lace")

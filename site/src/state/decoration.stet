@@ -1,16 +1,15 @@
 // The plate that's on the wheel, the line that's picked, and the offer to even that.
 import json
 import storage
-import extra/undo { History }
 import widgets/toasts
 import ../rules/materials { Nozzle, Slip }
 import ../rules/partner { Partner }
 import ../rules/plate { Plate }
 import ../rules/settling { Settling }
 import ../rules/stroke { Stroke }
-
-const spotlight_ms = 1_000
-const fading_ms = 400
+import ./animations
+import ./history
+import ./picking
 
 live saved = storage.slot("plate", Plate(:cobalt), on.outside_change: forget_old_plate())
 pub live plate = @saved.value
@@ -21,31 +20,14 @@ pub live is_bare = @plate.marks.is_empty()
 var stored_at_failure: Plate? = none
 live other_tabs = storage.watch("plate", on.outside_change: give_way())
 
-var history = History<Plate>.new(max_steps: 100)
-pub live can_undo = @history.can_undo()
-pub live can_redo = @history.can_redo()
-
-// `pick` is a position among the marks, and the newest is picked until one is chosen.
-var chosen: Int? = none
-pub live pick = @chosen else @plate.marks.size - 1
+// `pick` is a position among the marks.
+pub live pick = picking.chosen else @plate.marks.size - 1
 pub live picked = @plate.marks.get(@pick)
+pub live offer = if picking.is_offer_declined { none } else { @picked?.line.offer() }
 
 // The buttons that work on the pick are made afresh when this changes, which drops a press that
 // began before another tab moved the pick.
 pub var outside_changes = 0
-
-var is_declined = false
-pub live offer = if @is_declined { none } else { @picked?.line.offer() }
-
-// While the mark at `settling_at` slides into place, this is drawn instead of it.
-pub var settling: Settling? = none
-pub var settling_at = 0
-
-// How strongly the picked line stands out, from 1 just after it's chosen down to 0.
-var spotlight_ms_left = 0
-pub live spotlight = min(F64(@spotlight_ms_left) / F64(fading_ms), 1.0)
-
-pub live is_animating = @settling is not none or @spotlight_ms_left > 0
 
 pub fn add(stroke: Stroke, slip: Slip, nozzle: Nozzle) {
   change(it => it.add(stroke, slip, nozzle))
@@ -59,18 +41,12 @@ pub fn wipe() {
 
 pub fn step_back() {
   var earlier = newest()
-  if @history.undo(edit earlier) { put(earlier) }
+  if history.undo(edit earlier) { put(earlier) }
 }
 
 pub fn step_forward() {
   var later = newest()
-  if @history.redo(edit later) { put(later) }
-}
-
-pub fn choose(at: Int) {
-  @chosen = at
-  @spotlight_ms_left = spotlight_ms
-  @is_declined = false
+  if history.redo(edit later) { put(later) }
 }
 
 pub fn accept_offer() {
@@ -78,11 +54,8 @@ pub fn accept_offer() {
   :drawn(stroke) = @plate.marks[@pick].line else panic("an offer is for a stroke")
   sliding = Settling(stroke, accepted.border)
   if not work_on_pick((it, at) => it.even(at)) { return }
-  @settling = sliding
-  @settling_at = @pick
+  animations.start_settling(@pick, sliding)
 }
-
-pub fn decline_offer() { @is_declined = true }
 
 pub fn recolor(slip: Slip, nozzle: Nozzle) {
   _ = work_on_pick((it, at) => it.recolor(at, slip, nozzle))
@@ -92,12 +65,6 @@ pub fn sponge() { _ = work_on_pick((it, at) => it.sponge(at)) }
 
 pub fn add_partner(partner: Partner, slip: Slip, nozzle: Nozzle) {
   _ = work_on_pick((it, at) => it.add_partner(at, partner, slip, nozzle))
-}
-
-pub fn animate(ms: Int) {
-  @spotlight_ms_left = max(@spotlight_ms_left - ms, 0)
-  if edit @settling is some(sliding) { sliding.advance(ms) }
-  if @settling is some(sliding) and sliding.is_done() { @settling = none }
 }
 
 // A tab that was frozen may not have heard of another's save, and mustn't write over it.
@@ -135,7 +102,7 @@ fn save(take next: Plate) {
 
 fn change(make_change: fn(edit Plate)) {
   var changed = newest()
-  @history.change(edit changed, make_change)
+  history.change(edit changed, make_change)
   put(changed)
 }
 
@@ -145,30 +112,20 @@ fn work_on_pick(work: fn(edit Plate, Int)) -> Bool {
   (seen, at) = (@plate, @pick)
   var changed = newest()
   if changed != seen { return false }
-  @history.change(edit changed, it => work(edit it, at))
+  history.change(edit changed, it => work(edit it, at))
   put(changed)
   true
 }
 
 fn put(take next: Plate) {
-  if next.marks.size != @plate.marks.size { pick_newest() }
+  if next.marks.size != @plate.marks.size { picking.return_to_newest() }
   save(next)
-  stop_animating()
+  animations.stop()
 }
 
 fn forget_old_plate() {
   @outside_changes += 1
-  @history.clear()
-  pick_newest()
-  stop_animating()
-}
-
-fn stop_animating() {
-  @settling = none
-  @spotlight_ms_left = 0
-}
-
-fn pick_newest() {
-  @chosen = none
-  @is_declined = false
+  history.clear()
+  picking.return_to_newest()
+  animations.stop()
 }

@@ -3,8 +3,10 @@ import ../rules/materials { Nozzle, Slip }
 import ../rules/polar { Spot }
 import ../rules/stroke { Stroke }
 import ../rules/wheel { Speed, StepMs, Wheel, longest_step_ms }
+import ./animations
 import ./decoration
 import ./frames { on_each_frame }
+import ./history
 
 pub type Hand = pointer(id: Int) | keys | ghost
 
@@ -33,7 +35,7 @@ pub var last_speed: Speed? = none
 pub live can_restore_speed =
   @last_speed is some(speed) and speed <= @wheel.speed and not @is_trailing
 
-pub live can_undo = @is_trailing or decoration.can_undo
+pub live can_undo = @is_trailing or history.can_undo
 
 pub fn kick() {
   claim Wheel.kick.calls.size == 1
@@ -117,14 +119,14 @@ task finish_on_leaving {
 }
 
 task run_frames {
-  run while @rpm > 0 or @is_trailing or decoration.is_animating
+  run while @rpm > 0 or @is_trailing or animations.are_running
 
   await on_each_frame(ms => advance(ms))
 }
 
 fn advance(ms: StepMs) {
   @wheel.coast(ms)
-  decoration.animate(ms)
+  animations.advance(ms)
   extend_stroke(ms)
   if @stroke is some(stroke) and stroke.is_spent() { finish_stroke() }
 }

@@ -4,6 +4,7 @@ import ../rules/border { Offer }
 import ../rules/plate { Mark }
 import ../rules/polar { Spot }
 import ../state/decoration
+import ../state/picking
 import ../state/studio
 
 live last_word = advice.between_strokes(decoration.picked, studio.rpm > 0)
@@ -26,7 +27,7 @@ pub view Choice(offer: Offer, mark: Mark) {
   <h2>"Close the border?"</h2>
   <p>"Your hand made {@tenths / 10}.{@tenths % 10} waves a turn."</p>
   <div class="choices">
-    <button on.click={decoration.decline_offer()}>
+    <button on.click={picking.decline_offer()}>
       <Sketch spots={mark.line.spots()}/>
       "Keep as drawn"
     </button>

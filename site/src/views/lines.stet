@@ -3,6 +3,7 @@ import browser
 import ../rules/plate { Mark }
 import ../rules/polar { Spot }
 import ../state/decoration
+import ../state/picking
 import ../state/studio
 import ./rework { Rework }
 
@@ -35,9 +36,9 @@ view LineList() {
           type="radio"
           name="line"
           checked={at == decoration.pick}
-          on.click={decoration.choose(at)}
-          on.keydown.enter={decoration.choose(at)}
-          on.keydown.space={decoration.choose(at)}
+          on.click={picking.choose(at)}
+          on.keydown.enter={picking.choose(at)}
+          on.keydown.space={picking.choose(at)}
         />
         <Sketch mark={mark}/>
         <span>{mark.name()}</span>

@@ -2,6 +2,7 @@
 import browser
 import ../paint/scene { Scene }
 import ../paint/trailer { paint_trailer }
+import ../state/animations
 import ../state/decoration
 import ../state/keyboard
 import ../state/pointer
@@ -33,9 +34,9 @@ pub view Stage() {
       studio.stroke,
       studio.offer,
       decoration.plate,
-      decoration.settling,
+      animations.settling,
       decoration.pick,
-      decoration.spotlight
+      animations.spotlight
 
     if edit @scene is some(scene) { paint(edit scene) }
   }
@@ -68,8 +69,8 @@ pub view WheelCanvas() {
 
 fn paint(edit scene: Scene) {
   paint_plate(edit scene)
-  if decoration.spotlight > 0.0 and decoration.picked is some(mark) {
-    scene.paint_spotlight(studio.wheel, mark, decoration.spotlight)
+  if animations.spotlight > 0.0 and decoration.picked is some(mark) {
+    scene.paint_spotlight(studio.wheel, mark, animations.spotlight)
   }
 
   if studio.offer is some(offer) { scene.paint_guide(studio.wheel, offer.border.outline()) }
@@ -83,8 +84,8 @@ fn paint(edit scene: Scene) {
 }
 
 fn paint_plate(edit scene: Scene) {
-  if decoration.settling is some(settling) {
-    scene.paint_settling(studio.wheel, decoration.plate, decoration.settling_at, settling.spots())
+  if animations.settling is some(settling) {
+    scene.paint_settling(studio.wheel, decoration.plate, animations.settling_at, settling.spots())
   } else {
     scene.paint_wheel(studio.wheel, decoration.plate)
   }

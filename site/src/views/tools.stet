@@ -2,6 +2,7 @@
 import icons { Icon }
 import ../rules/materials { Nozzle, Slip }
 import ../state/decoration
+import ../state/history
 import ../state/studio
 import ./swatch { Swatch, Swatches }
 
@@ -51,7 +52,7 @@ view SecondThoughts() {
       <Icon name={icons.undo_2}/>
       "Undo"
     </button>
-    <button class="small" disabled={not decoration.can_redo} on.click={decoration.step_forward()}>
+    <button class="small" disabled={not history.can_redo} on.click={decoration.step_forward()}>
       <Icon name={icons.redo_2}/>
       "Redo"
     </button>

@@ -11,6 +11,7 @@ import ./state/demonstration
 import ./state/keyboard
 import ./state/pointer
 import ./state/presses
+import ./state/saving
 import ./state/studio
 import ./views/coach { Choice, Coach }
 import ./views/kiln { Kiln }
@@ -51,6 +52,9 @@ claim never uses Plate.add_partner except [Rework]
 
 // A stroke that landed after an Undo would leave no way to redo what that took back.
 claim before decoration.step_back() { studio.finish_stroke called }
+
+// A tab that missed another's save mustn't write over it.
+claim before decoration.put_on_wheel(_) { saving.catch_up called }
 
 view Page() {
   task guard_presses { presses.guard() }

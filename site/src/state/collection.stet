@@ -6,6 +6,7 @@ import ../rules/materials { Glaze }
 import ../rules/piece { Piece }
 import ../rules/samples { make_samples }
 import ./decoration
+import ./saving
 import ./studio
 
 pub data Viewing { id: Text, is_from_kiln: Bool }
@@ -35,11 +36,12 @@ pub action fire() {
 
   claim never uses decoration.wipe except [clear_wheel]
 
-  // The plate that was on show has just been given up, and nobody has seen the one in its place.
-  if decoration.give_way() { return }
+  // If the plate that was on show has just been given up, nobody has seen the one in its place.
+  gave_way = saving.catch_up()
+  if gave_way { return }
 
   studio.finish_stroke()
-  design = decoration.newest()
+  design = decoration.plate
   if not @can_fire { return }
 
   number = (@records.all.map((_, fired) => fired.number).max() else 0) + 1
@@ -49,7 +51,8 @@ pub action fire() {
   await until @records.is_saved
 
   // Anything may have happened in the meantime.
-  if decoration.newest() == design and @records.is_saved and is_own(id) { clear_wheel(id) }
+  saving.catch_up()
+  if decoration.plate == design and @records.is_saved and is_own(id) { clear_wheel(id) }
 }
 
 // This is a wipe, so that Undo brings the design back to try under another glaze.

@@ -4,6 +4,7 @@ import ../rules/plate { Mark }
 import ../rules/polar { Spot }
 import ../state/decoration
 import ../state/picking
+import ../state/saving
 import ../state/studio
 import ./rework { Rework }
 
@@ -14,7 +15,7 @@ pub view Lines() {
   <section class="lines card" aria-label="Lines">
     <fieldset disabled={studio.is_trailing} aria-label="Picked line">
       <LineList/>
-      <Rework key={decoration.outside_changes}/>
+      <Rework key={saving.outside_changes}/>
     </fieldset>
   </section>
 }

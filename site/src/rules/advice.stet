@@ -1,6 +1,6 @@
 // What the page says about the line that's picked, or about what to try next.
 import ./border { offer_for }
-import ./daisy { enters_middle }
+import ./middle { enters_middle }
 import ./partner { Partner }
 import ./plate { Mark }
 import ./polar { turn }

@@ -56,7 +56,7 @@ test "a drifting hand leaves no step between one wave and the next" {
 test "the averaged wave ends just where it began, even for a hand that jumps" {
   stroke =
     trail(1, 437, 2_400, p => (if p.sin() > 0.0 { 0.8 } else { 0.4 - 0.005 * p }, 0.0), frame_ms: 1)
-  waves = pin_to_path(stroke, find_waves(stroke))
+  waves = pin_to_path(stroke, find_figure(stroke).waves())
   expect average_spot(stroke, waves, steps_per_wave) == offer_for(stroke).border.motif[0]
 }
 
@@ -306,4 +306,19 @@ test "a wiggle may wander to and fro, as long as its waves are higher than that"
   })
 
   expect verdict(stroke) == if 1.41 * sway < 0.2 { "Even to 4" } else { told_of_sides }
+}
+
+test "a stroke with two faults is refused for the one that's looked for first" {
+  short_daisy = trail(1, 740, 740, p => (0.4 * p.sin(), 0.0))
+  expect offer_for(short_daisy) fails Miss.too_few
+  expect offer_for(Stroke { samples: short_daisy.samples }) fails Miss.wheel_unknown
+
+  short_circles = trail(1, 740, 2_600, p => (0.1 + 0.3 * p.cos(), 0.3 * p.sin()))
+  expect measure(find_figure(short_circles).waves()) fails Miss.too_few
+  expect offer_for(short_circles) fails Miss.circling
+
+  // A wiggle that slips round the center, or goes from side to side, and then rests for too long.
+  var resting = each(slipping(0.19), trail(2, 500, 2_200, p => (0.2 * p.sin(), 0.5)))
+  for _ in 0..40 { resting.extend(250, resting.last().spot(), kicked_wheel(0)) }
+  expect offer_for(resting) fails Miss.unsteady
 }

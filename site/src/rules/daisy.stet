@@ -1,19 +1,15 @@
 // Finds the petals of a daisy, which is a stroke whose every swing passes through the middle of the
 // plate and goes on out the other side.
-import ./polar { Point, Radius, plate_radius, radians, turn, unwind }
+import ./middle { Pass, middle_radius, nearest_between, time_between }
+import ./polar { radians, turn, unwind }
 import ./stroke { Sample, Stroke }
 import ./swings { turning_points }
 import ./waves { Wave, join_up }
-
-const middle = plate_radius / 10
 
 // Each pass through the middle adds or takes away half a turn, which isn't travel round the plate.
 // `folded` is the stroke as if every swing had gone out the same way, so that only the wheel
 // changes its angle. The petals are waves of that stroke, and their heights are their lengths.
 pub data Daisy { folded: Stroke, petals: List<Wave> }
-
-// When a swing came nearest to the center, and how near.
-data Pass { time: Int, radius: Radius }
 
 // Each swing ends over a quarter turn from where it began, whichever way round that's measured.
 spec fn crosses_over(stroke: Stroke, from: Int, to: Int) -> Bool {
@@ -62,7 +58,7 @@ pub fn find_daisy(stroke: Stroke) -> Daisy? {
 
   var passes = List<Pass>()
   for i in 1..tips.size {
-    invariant passes.size == i - 1 and every pass in passes { pass.radius <= middle }
+    invariant passes.size == i - 1 and every pass in passes { pass.radius <= middle_radius }
     invariant every k in 1..i { crosses_over(stroke, tips[k - 1], tips[k]) }
 
     passes.push(try pass_through(stroke.in_room(tips[i - 1], tips[i])))
@@ -83,7 +79,7 @@ fn find_tips(samples: [Sample]) -> List<Int> {
 // It's none unless this swing, from one tip to the next, goes through the middle to the other side.
 fn pass_through(swing: [Sample]) -> Pass? {
   claim if result is some(pass) {
-    pass.radius <= middle
+    pass.radius <= middle_radius
       and turn < 4 * (swing[swing.size - 1].angle - swing[0].angle).floor_mod(turn) < 3 * turn
   }
 
@@ -99,40 +95,13 @@ fn pass_through(swing: [Sample]) -> Pass? {
     }
   }
 
-  steps.filter(pass => pass.radius <= middle).min_by(pass => pass.radius)
-}
-
-// Whether the hand came within 0.1 of the center at any time, in a daisy or any other stroke.
-pub fn enters_middle(stroke: Stroke) -> Bool {
-  hand = stroke.in_room(0, stroke.samples.size - 1)
-  for i, sample in hand {
-    if nearest_between(hand[max(i - 1, 0)], sample).radius <= middle { return true }
-  }
-
-  false
-}
-
-// The hand is quickest in the middle, and may cross all of it between two samples.
-fn nearest_between(before: Sample, after: Sample) -> Pass {
-  (from, to) = (before.spot().point(), after.spot().point())
-  if from == to { return Pass { time: before.time, radius: before.radius } }
-
-  (right, down) = (to.x - from.x, to.y - from.y)
-  part = (-(from.x * right + from.y * down) / (right * right + down * down)).clamp(0.0, 1.0)
-  Pass {
-    time: time_between(before, after, part),
-    radius: Point { x: from.x + part * right, y: from.y + part * down }.spot().radius,
-  }
-}
-
-fn time_between(from: Sample, to: Sample, part: F64) -> Int {
-  from.time + (part * F64(to.time - from.time)).round().to_int_clamped()
+  steps.filter(pass => pass.radius <= middle_radius).min_by(pass => pass.radius)
 }
 
 // Petals join at the passes. The first and the last may have been cut short, and are then left out.
 fn whole_petals(folded: Stroke, hand: [Sample], tips: [Int], passes: [Pass]) -> List<Wave> {
   proved require tips.size >= 2 and passes.size == tips.size - 1
-  proved require every pass in passes { pass.radius <= middle }
+  proved require every pass in passes { pass.radius <= middle_radius }
 
   claim are_petals(result, folded, tips.size)
   claim if has_one_angle(folded) {
@@ -176,11 +145,11 @@ fn loose_end(folded: Stroke, hand: [Sample], tip: Int, join: Sample) -> Sample? 
 // Follows one side of a petal from its tip, to the edge of the middle. That's measured along the
 // petal, so that it doesn't matter how far to one side the hand slips past.
 fn time_at_middle(side: [Sample]) -> Int? {
-  inside = try side.find_where(sample => along(sample, side[0]) <= F64(middle))
+  inside = try side.find_where(sample => along(sample, side[0]) <= F64(middle_radius))
   if inside == 0 { return none }
 
   (from, to) = (along(side[inside - 1], side[0]), along(side[inside], side[0]))
-  time_between(side[inside - 1], side[inside], (from - F64(middle)) / (from - to))
+  time_between(side[inside - 1], side[inside], (from - F64(middle_radius)) / (from - to))
 }
 
 fn along(sample: Sample, tip: Sample) -> F64 {

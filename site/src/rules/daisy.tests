@@ -1,11 +1,11 @@
 import math { pi, tau }
 import random
 import ./border { offer_for }
+import ./figure { find_figure }
 import ./gesture { kicked_wheel }
 import ./hands { told_to_kick, trail, turns_by_calculus, verdict }
-import ./polar { Spot }
+import ./polar { Radius, Spot }
 import ./rhythm { Miss }
-import ./waves { find_waves }
 import ./wheel { StepMs }
 
 fn swing(kicks: Int, beat_ms: Int, duration_ms: Int) -> Stroke {
@@ -195,7 +195,7 @@ test "any jerking to and fro is a daisy, with petals that join up" (jerks: List<
   }
 
   expect (find_daisy(stroke) is none) == (jerks.size < 2)
-  petals = find_waves(stroke)
+  petals = find_figure(stroke).waves()
   expect jerks.size - 2 <= petals.size <= jerks.size
   for i in 1..petals.size { expect petals[i].start == petals[i - 1].end }
 }

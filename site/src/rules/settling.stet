@@ -1,10 +1,9 @@
 // The moment after an offer is taken. First the hand's waves slide into their even places, and
 // then the line runs on round the plate until it meets itself.
 import ./border { Border, steps_per_wave }
-import ./daisy { find_daisy }
+import ./figure { Figure, find_figure }
 import ./polar { Spot, turn, unwind }
 import ./stroke { Stroke }
-import ./waves { find_waves }
 
 const sliding_ms = 600
 const closing_ms = 400
@@ -14,18 +13,19 @@ pub type Settling { from: List<Spot>, steps: List<Int>, border: Border, elapsed_
 
 // The border has to be the one that was offered for this stroke.
 pub fn Settling.new(stroke: Stroke, border: Border) -> Settling {
-  waves = find_waves(stroke)
+  figure = find_figure(stroke)
+  waves = figure.waves()
   duration = waves.sum(wave => wave.duration())
   span = waves[0].sweep().sign() * waves.size * steps_per_wave
   steps = stroke.samples.map(sample => (sample.time - waves[0].start.time) * span / duration)
-  Settling { from: starting_spots(stroke), steps, border }
+  Settling { from: starting_spots(stroke, figure), steps, border }
 }
 
 // A daisy's passes through the middle can add up to whole turns, which would set it whirling.
 // Without them, every other petal slides half a turn, and all the same way.
-fn starting_spots(stroke: Stroke) -> List<Spot> {
+fn starting_spots(stroke: Stroke, figure: Figure) -> List<Spot> {
   var spots = stroke.spots()
-  daisy = find_daisy(stroke) else return spots
+  :daisy(daisy) = figure else return spots
   for i, folded in daisy.folded.samples {
     spots[i].angle = unwind(spots[i].angle, folded.angle + turn / 4)
   }

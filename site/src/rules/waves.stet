@@ -1,7 +1,6 @@
-// Finds the waves in a stroke, which are the hand's swings toward the rim and back.
-import ./daisy { Daisy, find_daisy }
+// A wave, and how to find a wiggle's, which are the hand's swings toward the rim and back.
 import ./polar { is_between }
-import ./stroke { Sample, Stroke }
+import ./stroke { Sample }
 import ./swings { turning_points }
 
 pub data Wave { start: Sample, end: Sample, height: Int }
@@ -15,7 +14,7 @@ pub spec fn join_up(waves: [Wave]) -> Bool {
 }
 
 // There's a wave for every two swings, from the middle of one to the middle of the next but one.
-spec fn are_wiggles(waves: [Wave], samples: [Sample], turns: [Int]) -> Bool {
+pub spec fn are_wiggles(waves: [Wave], samples: [Sample], turns: [Int]) -> Bool {
   waves.size == max(turns.size - 2, 0) / 2
     and every i, wave in waves { is_wiggle(wave, samples, turns[2 * i..2 * i + 4]) }
 }
@@ -41,26 +40,10 @@ spec fn is_on_step(middle: Sample, from: Sample, to: Sample) -> Bool {
     and is_between(middle.radius, from.radius, to.radius)
 }
 
-pub fn find_waves(stroke: Stroke) -> List<Wave> {
-  claim join_up(result)
-  claim if find_daisy(stroke) is some(daisy) {
-    result == daisy.petals
-  } else {
-    are_wiggles(result, stroke.samples, turning_points(stroke.samples))
-  }
-
-  waves_of(stroke, find_daisy(stroke))
-}
-
-// The same, for a caller that has already looked for a daisy in this stroke.
-pub fn waves_of(stroke: Stroke, daisy: Daisy?) -> List<Wave> {
-  if daisy is some(found) { found.petals } else { find_wiggles(stroke.samples) }
-}
-
 // Each wave runs from the middle of one swing to the middle of the next swing that way. The hand
 // is quickest there, so that moment is much sharper than a crest, where it lingers. The swings
 // that begin and end the stroke may have been cut short, and are left out.
-fn find_wiggles(samples: [Sample]) -> List<Wave> {
+pub fn find_wiggles(samples: [Sample]) -> List<Wave> {
   claim are_wiggles(result, samples, turning_points(samples)) and join_up(result)
 
   turns = turning_points(samples)

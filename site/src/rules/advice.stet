@@ -1,6 +1,6 @@
 // What the page says about the line that's picked, or about what to try next.
-import ./border { offer_for }
 import ./middle { enters_middle }
+import ./offer { offer_for }
 import ./partner { Partner }
 import ./plate { Mark }
 import ./polar { turn }

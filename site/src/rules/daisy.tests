@@ -1,9 +1,9 @@
 import math { pi, tau }
 import random
-import ./border { offer_for }
 import ./figure { find_figure }
 import ./gesture { kicked_wheel }
 import ./hands { told_to_kick, trail, turns_by_calculus, verdict }
+import ./offer { offer_for }
 import ./polar { Radius, Spot }
 import ./rhythm { Miss }
 import ./wheel { StepMs }

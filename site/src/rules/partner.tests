@@ -1,5 +1,6 @@
-import ./border { offer_for, steps_per_wave }
+import ./border { steps_per_wave }
 import ./hands { trail }
+import ./offer { offer_for }
 import ./polar { Radius }
 import ./rhythm { WaveCount }
 

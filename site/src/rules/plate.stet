@@ -1,7 +1,8 @@
 // A plate and its decoration. Other files can't write `marks`, so only `even` changes a path.
 import json { Json }
-import ./border { Border, Offer, earns_offer, has_rhythm, is_nearest, offer_for }
+import ./border { Border }
 import ./materials { Nozzle, Slip }
+import ./offer { Offer, earns_offer, has_rhythm, is_nearest, offer_for }
 import ./partner { Partner, Refusal, has_room, is_partner, partner_of }
 import ./polar { Spot }
 import ./stroke { Stroke }

@@ -1,6 +1,6 @@
-import ./border { offer_for }
 import ./gesture { Gesture, kicked_wheel }
 import ./hands { trail }
+import ./offer { offer_for }
 import ./stroke { Sample }
 
 test "half a turn of petals starts as drawn, and ends as a closed line" {

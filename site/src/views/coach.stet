@@ -1,6 +1,6 @@
 // The card beside the wheel, which gives advice and makes the offer.
 import ../rules/advice
-import ../rules/border { Offer }
+import ../rules/offer { Offer }
 import ../rules/plate { Mark }
 import ../rules/polar { Spot }
 import ../state/decoration

@@ -2,6 +2,7 @@ import math { pi, tau }
 import random
 import ./gesture { Gesture, kicked_wheel }
 import ./hands { trail, turns_by_calculus, verdict }
+import ./stroke { Sample }
 
 const petals = Gesture { duration_ms: 4_400, radius: 0.7, depth: 0.06, wave_ms: 400, wobble: 1.0 }
 

@@ -1,9 +1,6 @@
 import random
 import ./gesture { kicked_wheel }
-import ./hands { told_to_kick, trail, verdict }
-
-const told_to_wiggle = "Left as drawn: Those waves didn't travel round the plate. "
-  + "Wiggle toward the rim and back, not from side to side."
+import ./hands { told_of_center, told_to_kick, told_to_wiggle, trail, verdict }
 
 test "a wiggle from side to side on a turning wheel isn't told to kick" {
   expect verdict(trail(1, 400, 4_400, p => (0.2 * p.sin(), 0.5))) == told_to_wiggle
@@ -22,9 +19,6 @@ test "at every speed that a stroke can end on, only under 5 rpm is told to kick"
 
   expect shown.size == 61
 }
-
-const told_of_center = "Left as drawn: That was hard to follow near the center. "
-  + "At a steady beat, stay clear of it, or swing equally far past it each way."
 
 test "petals that miss or overshoot the center at a perfect beat are told about their aim" {
   stroke = each(

@@ -5,14 +5,13 @@ import math { tau }
 import random
 import ./advice { between_strokes, during }
 import ./gesture { kicked_wheel }
-import ./hands { turns_by_calculus }
+import ./hands { Kicks, turns_by_calculus }
 import ./plate { Line, Plate }
 import ./polar { Point, Spot, turn }
 import ./settling { Settling }
 import ./stroke { Stroke }
 import ./wheel { Wheel }
 
-type Kicks = Int where 1 <= it <= 4
 type Beat = Int where 300 <= it <= 900
 type Beats = Int where 5 <= it <= 9
 type Pause = Int where 0 <= it <= 10_000

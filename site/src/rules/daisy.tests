@@ -2,7 +2,7 @@ import math { pi, tau }
 import random
 import ./figure { find_figure }
 import ./gesture { kicked_wheel }
-import ./hands { told_to_kick, trail, turns_by_calculus, verdict }
+import ./hands { Kicks, told_to_kick, trail, turns_by_calculus, verdict }
 import ./offer { offer_for }
 import ./polar { Radius, Spot }
 import ./rhythm { Miss }
@@ -163,8 +163,6 @@ fn tips_of(line: [Spot]) -> List<Spot> {
 
   tips
 }
-
-type Kicks = Int where 1 <= it <= 4
 
 test "any daisy gets the petals that calculus gives, as long as the hand's" (
   seed: u16,

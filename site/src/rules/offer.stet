@@ -19,9 +19,10 @@ pub spec fn is_nearest(count: Int, stroke: Stroke) -> Bool {
   sweep > 0 and 2 * (count * sweep - waves.size * turn).abs() <= sweep
 }
 
-// The stroke's waves are steady, and they fill half of its time.
-pub spec fn has_rhythm(stroke: Stroke) -> Bool {
-  waves = find_figure(stroke).waves()
+pub spec fn has_rhythm(stroke: Stroke) -> Bool { is_rhythm_of(find_figure(stroke).waves(), stroke) }
+
+// The waves are steady, and they fill half of the stroke's time.
+spec fn is_rhythm_of(waves: [Wave], stroke: Stroke) -> Bool {
   ms = stroke.samples[stroke.samples.size - 1].time - stroke.samples[0].time
   meets_limits(waves) and waves.sum(ms_in) > 0 and 2 * waves.sum(ms_in) >= ms
 }
@@ -95,10 +96,14 @@ fn offer_for_wiggle(stroke: Stroke, waves: [Wave]) -> Offer {
 
 // Fails with a Miss unless the waves can be evened, and are the rhythm of the whole stroke.
 fn measure_stroke(stroke: Stroke, waves: [Wave]) -> Pace {
+  claim succeeds == (is_rhythm_of(waves, stroke) and would_go_round(waves))
+  claim if succeeds { result == measure(waves) }
+
   pace = measure(waves)
 
   // A short wiggle in a long line isn't the rhythm of that line, and no rhythm takes no time.
   ms = waves.sum(wave => wave.duration())
+  prove ms == waves.sum(ms_in) and ms >= 0
   if ms == 0 or 2 * ms < stroke.duration() { fail Miss.unsteady }
   pace
 }

@@ -1,7 +1,7 @@
-import json
 import test_tabs { BrowserTab, css, open_tab, wait }
 import ./potter {
-  advice, fire, hold, is_cream, open_studio, pick, shelved, speed, stop_wheel, wheel, wiggle,
+  advice, change_elsewhere, fire, hold, is_cream, open_studio, pick, shelved, speed, stop_wheel,
+  wheel, zigzag,
 }
 import ./rules/gesture { Gesture, kicked_wheel }
 
@@ -53,7 +53,7 @@ test "nothing else that the potter does speeds up the wheel, whether it's turnin
   set_time_limit(240s)
   tab = open_studio()
   tab.click("Kick")
-  wiggle(tab, [100; 12])
+  zigzag(tab, [100; 12])
   if each(true, false) { stop_wheel(tab) }
 
   var slowest = rpm(tab)
@@ -127,24 +127,24 @@ test "two tabs add to the same plate, and neither can undo the other's work" {
 test "a line that another tab has replaced is painted afresh" {
   tab = open_studio()
   hold(tab, 0.3, 0.0)
-  var other = Plate(:cobalt)
-  other.add(Gesture { duration_ms: 5_000, radius: 0.7 }.trail(kicked_wheel(1)), :cream, :broad)
-  tab.store(:local, "plate", json.encode(other))
+  ring = Gesture { duration_ms: 5_000, radius: 0.7 }.trail(kicked_wheel(1))
+  change_elsewhere(tab, it => {
+    it.sponge(0)
+    it.add(ring, :cream, :broad)
+  })
+
   expect is_cream(tab, 0.7, 0.0) and not is_cream(tab, 0.3, 0.0)
 }
 
-// Adds a steady wiggle to the saved plate, as another tab would.
-fn trail_elsewhere(tab: BrowserTab, is_heard: Bool) {
-  var plate = json.decode<Plate>(tab.stored(:local, "plate") else panic("a plate was saved"))
+fn add_wiggle(edit plate: Plate) {
   petals = Gesture { duration_ms: 3_000, radius: 0.4, depth: 0.1 }
   plate.add(petals.trail(kicked_wheel(1)), :cream, :broad)
-  tab.store(:local, "plate", json.encode(plate), is_heard: is_heard)
 }
 
 test "a tab that slept through another's line doesn't erase it" {
   tab = open_studio()
   hold(tab, 0.3, 0.0)
-  trail_elsewhere(tab, false)
+  change_elsewhere(tab, add_wiggle, is_heard: false)
   hold(tab, -0.3, 0.0)
   expect tab.name_of(wheel()) == "Cobalt plate with 3 freehand lines"
 }
@@ -153,10 +153,10 @@ test "no step that's taken on an old plate undoes or evens what another tab has 
   set_time_limit(240s)
   tab = open_studio()
   tab.click("Kick")
-  wiggle(tab, [100; 12])
+  zigzag(tab, [100; 12])
   tab.click("Sage plate")
   tab.click("Undo")
-  trail_elsewhere(tab, false)
+  change_elsewhere(tab, add_wiggle, is_heard: false)
   (step, ground) = each(
     (css(".choices .primary"), "Cobalt"),
     ("Undo", "Cobalt"),
@@ -172,7 +172,7 @@ test "a wipe or a firing of an old plate can be undone, with what another tab ha
   set_time_limit(120s)
   tab = open_studio()
   hold(tab, 0.3, 0.0)
-  trail_elsewhere(tab, false)
+  change_elsewhere(tab, add_wiggle, is_heard: false)
   if each(true, false) { tab.click("Wipe") } else { fire(tab) }
   tab.click("Undo")
   expect tab.name_of(wheel()) == "Cobalt plate with 2 freehand lines"
@@ -181,7 +181,7 @@ test "a wipe or a firing of an old plate can be undone, with what another tab ha
 test "a plate that another tab has cleared isn't fired bare" {
   tab = open_studio()
   hold(tab, 0.3, 0.0)
-  tab.store(:local, "plate", json.encode(Plate(:cobalt)), is_heard: false)
+  change_elsewhere(tab, it => it = Plate(:cobalt), is_heard: false)
   tab.click("Fire the plate")
   expect shelved(tab) == [] and tab.is_disabled("Fire the plate")
 }
@@ -192,18 +192,18 @@ test "turning down one offer doesn't turn down the next stroke's, however that a
   set_time_limit(240s)
   tab = open_studio()
   hold(tab, 0.3, 0.0)
-  trail_elsewhere(tab, true)
+  change_elsewhere(tab, add_wiggle)
   for arrival in Arrival.all {
     tab.click("Keep as drawn")
     match arrival {
-      :other_tab => trail_elsewhere(tab, true)
+      :other_tab => change_elsewhere(tab, add_wiggle)
       :unheard_tab => {
-        trail_elsewhere(tab, false)
+        change_elsewhere(tab, add_wiggle, is_heard: false)
         tab.click("Iron plate")
       }
       :own_hand => {
         tab.click("Kick")
-        wiggle(tab, [100; 12])
+        zigzag(tab, [100; 12])
       }
       :undo => tab.click("Undo")
       :redo => tab.click("Redo")

@@ -34,8 +34,9 @@ pub fn hold(tab: BrowserTab, x: F64, y: F64, time: Duration = 0s) {
   put_down_trailer(tab)
 }
 
-// Zigzags between 0.6 and 0.8 from the center. Each swing takes one of these times.
-pub fn start_wiggle(tab: BrowserTab, swings_ms: [Int]) {
+// Goes straight to and fro between 0.6 and 0.8 from the center, and keeps the button down. Each
+// swing takes one of these times.
+pub fn start_zigzag(tab: BrowserTab, swings_ms: [Int]) {
   point(tab, 0.6, 0.0)
   tab.pointer_down()
   for i, ms in swings_ms {
@@ -48,8 +49,8 @@ pub fn start_wiggle(tab: BrowserTab, swings_ms: [Int]) {
   }
 }
 
-pub fn wiggle(tab: BrowserTab, swings_ms: [Int]) {
-  start_wiggle(tab, swings_ms)
+pub fn zigzag(tab: BrowserTab, swings_ms: [Int]) {
+  start_zigzag(tab, swings_ms)
   tab.pointer_up()
   put_down_trailer(tab)
 }
@@ -66,19 +67,34 @@ pub fn follow(tab: BrowserTab, beat_ms: Int, duration_ms: Int, hand: fn(F64) -> 
   put_down_trailer(tab)
 }
 
-// Four waves are timed, from 0.3 s to 1.9 s after the kick. By calculus the wheel makes 0.382 of a
-// turn in that time, which is 10.47 waves a turn.
-pub fn make_petals(tab: BrowserTab) {
-  tab.click("Kick")
-  wiggle(tab, [200; 12])
-}
-
-// It runs from about 0.6 to 0.8, and is offered 11 waves.
-pub fn the_wiggle(tab: BrowserTab) {
+// The same after one kick, with a frame for each move of the hand.
+pub fn kick_and_follow(
+  tab: BrowserTab,
+  beat_ms: Int,
+  duration_ms: Int,
+  hand: fn(F64) -> (F64, F64),
+) {
   tab.set_frame_rate(20)
   tab.click("Kick")
-  follow(tab, 400, 4_400, p => (0.7 + 0.1 * p.sin(), 0.0))
+  follow(tab, beat_ms, duration_ms, hand)
   tab.set_frame_rate(10)
+}
+
+// This covers half a turn, and is offered 10 waves. Four are timed, from 0.3 s to 1.9 s after the
+// kick. By calculus the wheel makes 0.382 of a turn in that time, which is 10.47 waves a turn.
+pub fn kick_and_zigzag(tab: BrowserTab) {
+  tab.click("Kick")
+  zigzag(tab, [200; 12])
+}
+
+// This is a smooth wave from about 0.6 to 0.8, which goes all the way round and is offered 11.
+pub fn kick_and_wiggle(tab: BrowserTab) {
+  kick_and_follow(tab, 400, 4_400, p => (0.7 + 0.1 * p.sin(), 0.0))
+}
+
+// This goes all the way round, and is offered 12 petals that reach 0.4.
+pub fn kick_and_swing_daisy(tab: BrowserTab) {
+  kick_and_follow(tab, 740, 4_450, p => (0.4 * p.sin(), 0.01 * p.cos()))
 }
 
 pub fn dab(tab: BrowserTab, slip: Str, x: F64 = 0.3) {
@@ -111,6 +127,19 @@ pub fn lay_out(tab: BrowserTab, words: Str) {
 
 pub fn saved_plate(tab: BrowserTab) -> Plate {
   json.decode<Plate>(tab.stored(:local, "plate") else panic("a plate was saved"))
+}
+
+// Saves a change to the plate as another tab would, and gives the new plate. A tab that's frozen
+// doesn't hear of it.
+pub fn change_elsewhere(
+  tab: BrowserTab,
+  make_change: fn(edit Plate),
+  is_heard: Bool = true,
+) -> ignorable Plate {
+  var other = saved_plate(tab)
+  make_change(edit other)
+  tab.store(:local, "plate", json.encode(other), is_heard: is_heard)
+  other
 }
 
 // The list's rows count from 1.

@@ -1,7 +1,5 @@
-import json
 import test_tabs { BrowserTab, css, wait }
-import ../potter { open_studio, speed, wheel }
-import ../rules/plate { Plate }
+import ../potter { open_studio, saved_plate, speed, wheel }
 
 with test_tabs
 
@@ -56,7 +54,7 @@ test "a daisy can be made with the keyboard alone" {
 // Leaves a dot on the still plate, and says where, in hundredths of its radius.
 fn dot(tab: BrowserTab) -> (Int, Int) {
   tab.press("space")
-  marks = json.decode<Plate>(tab.stored(:local, "plate") else panic("a plate was saved")).marks
+  marks = saved_plate(tab).marks
   place = marks[marks.size - 1].line.spots()[0].point()
   ((100.0 * place.x).round().to_int_clamped(), (100.0 * place.y).round().to_int_clamped())
 }

@@ -1,7 +1,7 @@
 import test_tabs { BrowserTab, css, wait }
 import ../potter {
-  fire, hold, lay_out, line, lines, open_studio, put_down_trailer, saved_plate, speed, stop_wheel,
-  the_wiggle, wheel,
+  fire, hold, kick_and_wiggle, lay_out, line, lines, open_studio, put_down_trailer, saved_plate,
+  speed, stop_wheel, wheel,
 }
 
 with test_tabs
@@ -98,7 +98,7 @@ test "a double click counts twice on Kick, Echo in, Undo and Redo" {
   expect speed(tab) == "30 rpm"
 
   stop_wheel(tab)
-  the_wiggle(tab)
+  kick_and_wiggle(tab)
   tab.click("Even to 11")
   for (button, count) in [("Echo in", 3), ("Undo", 1), ("Redo", 3)] {
     tab.double_click(button)

@@ -1,7 +1,7 @@
-import json
 import test_tabs { BrowserTab, css, wait }
 import ../potter {
-  dab, hold, lay_out, leave_room, lines, open_studio, pick, saved_plate, stop_wheel, the_wiggle,
+  change_elsewhere, dab, hold, kick_and_wiggle, lay_out, leave_room, lines, open_studio, pick,
+  saved_plate, stop_wheel,
 }
 import ../rules/gesture { Gesture, kicked_wheel }
 import ../rules/materials { Slip }
@@ -22,7 +22,7 @@ test "a tab that had no room for its wiggle doesn't erase a second tab's dot" {
   first.resize(1366, 800)
   dab(first, "Cream")
   leave_room(first, 2_000)
-  the_wiggle(first)
+  kick_and_wiggle(first)
   stop_wheel(first)
   expect first.is_visible(unsaved)
 
@@ -78,11 +78,8 @@ fn run_short(tab: BrowserTab, step: Step) {
   expect tab.is_visible(unsaved) and saved_slips(tab) == [:cream, :ochre] and lines(tab).size == 3
 }
 
-fn dab_elsewhere(tab: BrowserTab, slip: Slip, is_heard: Bool) -> Plate {
-  var other = saved_plate(tab)
-  other.add(Gesture { duration_ms: 16, radius: 0.3 }.trail(kicked_wheel(1)), slip, :fine)
-  tab.store(:local, "plate", json.encode(other), is_heard: is_heard)
-  other
+fn add_dot(edit plate: Plate, slip: Slip) {
+  plate.add(Gesture { duration_ms: 16, radius: 0.3 }.trail(kicked_wheel(1)), slip, :fine)
 }
 
 test "after a failed save, no step erases a saved line that the tab hasn't shown" {
@@ -90,7 +87,7 @@ test "after a failed save, no step erases a saved line that the tab hasn't shown
   tab = open_studio()
   for step in Step.all {
     run_short(tab, step)
-    other = dab_elsewhere(tab, :rust, false)
+    other = change_elsewhere(tab, it => add_dot(edit it, :rust), is_heard: false)
     take_step(tab, step)
     expect saved_plate(tab).marks.starts_with(other.marks)
 
@@ -106,13 +103,13 @@ test "a tab gives up its unsaved lines for another's save, says so once, and the
   tab = open_studio()
   run_short(tab, :undo)
   tab.set_storage_full(each(false, true))
-  _ = dab_elsewhere(tab, :rust, true)
+  change_elsewhere(tab, it => add_dot(edit it, :rust))
   expect lines(tab) == ["Cream, 11 waves", "Ochre, freehand", "[Rust, freehand]"]
   expect tab.is_disabled("Undo") and tab.is_disabled("Redo")
 
   // Nobody may be looking at this tab for a long while.
   wait(1h)
-  other = dab_elsewhere(tab, :sage, true)
+  other = change_elsewhere(tab, it => add_dot(edit it, :sage))
   expect lines(tab).last() == "[Sage, freehand]" and saved_plate(tab) == other
   expect tab.count(css(".toast"), showing: given_up) == 1
 }

@@ -1,7 +1,7 @@
 import test_tabs { BrowserTab, TestColor, css, wait }
 import ../potter {
-  advice, colors_round, cream_round, follow, hold, is_cream, make_petals, open_studio, point, speed,
-  start_wiggle, stop_wheel, wheel, wiggle,
+  advice, colors_round, cream_round, follow, hold, is_cream, kick_and_follow, kick_and_swing_daisy,
+  kick_and_zigzag, open_studio, point, speed, start_zigzag, stop_wheel, wheel, zigzag,
 }
 
 with test_tabs
@@ -32,7 +32,7 @@ fn distance(point: Str) -> F64 {
 test "a steady wiggle is evened into the nearest whole number of waves, all the way round" {
   set_time_limit(120s)
   tab = open_studio()
-  make_petals(tab)
+  kick_and_zigzag(tab)
   expect advice(tab) == ["Close the border?", "Your hand made 10.4 waves a turn."]
   tab.click("Even to 10")
   expect advice(tab)[0] == "10 waves, and no seam"
@@ -47,9 +47,7 @@ test "a steady wiggle is evened into the nearest whole number of waves, all the 
 test "a daisy is evened into twelve petals, which meet in the middle" {
   set_time_limit(240s)
   tab = open_studio()
-  tab.set_frame_rate(20)
-  tab.click("Kick")
-  follow(tab, 740, 4_450, p => (0.4 * p.sin(), 0.01 * p.cos()))
+  kick_and_swing_daisy(tab)
 
   // By calculus that's 12 petals in 1.013 turns, or 11.85 a turn.
   expect advice(tab) == ["Close the border?", "Your hand made 11.8 waves a turn."]
@@ -67,7 +65,7 @@ test "a daisy is evened into twelve petals, which meet in the middle" {
 test "the offer's sketches show the open stroke and the closed border" {
   set_time_limit(120s)
   tab = open_studio()
-  make_petals(tab)
+  kick_and_zigzag(tab)
   (drawn, evened) = (sketch_points(tab, keep_button), sketch_points(tab, even_button))
   expect drawn.first() != drawn.last() and evened.first() == evened.last()
   expect runs(drawn.map(point => distance(point) > 83.0)) == 6
@@ -84,9 +82,7 @@ test "the offer's sketches are enlarged to fill their frames, and the list's isn
   set_time_limit(240s)
   tab = open_studio()
   tab.resize(1366, 800)
-  tab.set_frame_rate(20)
-  tab.click("Kick")
-  follow(tab, 740, 4_450, p => (0.4 * p.sin(), 0.01 * p.cos()))
+  kick_and_swing_daisy(tab)
   for button in [keep_button, even_button] { expect farthest(tab, button).is_near(95.0, 0.1) }
   expect farthest(tab, "#lines").is_near(38.0, 1.0)
 }
@@ -94,11 +90,11 @@ test "the offer's sketches are enlarged to fill their frames, and the list's isn
 test "an offer can be turned down, and the next stroke gets its own" {
   set_time_limit(120s)
   tab = open_studio()
-  make_petals(tab)
+  kick_and_zigzag(tab)
   tab.click("Keep as drawn")
   expect advice(tab)[0] == "Kept as drawn"
   stop_wheel(tab)
-  make_petals(tab)
+  kick_and_zigzag(tab)
   tab.click("Even to 10")
   expect tab.name_of(wheel()) == "Cobalt plate with 1 freehand line and a border of 10 waves"
 }
@@ -106,7 +102,7 @@ test "an offer can be turned down, and the next stroke gets its own" {
 test "an offer that's ignored leaves the stroke as drawn" {
   set_time_limit(120s)
   tab = open_studio()
-  make_petals(tab)
+  kick_and_zigzag(tab)
   hold(tab, 0.3, 0.0, time: 6s)
   expect advice(tab)[0] == "All the way round"
   expect tab.name_of(wheel()) == "Cobalt plate with 2 freehand lines"
@@ -115,7 +111,7 @@ test "an offer that's ignored leaves the stroke as drawn" {
 test "the E key leaves a stroke alone unless its offer is showing" {
   set_time_limit(120s)
   tab = open_studio()
-  make_petals(tab)
+  kick_and_zigzag(tab)
   drawn = tab.stored(:local, "plate")
   if each(true, false) {
     tab.click("Keep as drawn")
@@ -131,7 +127,7 @@ test "the E key leaves a stroke alone unless its offer is showing" {
 test "an offer that nobody answers is never taken" {
   set_time_limit(120s)
   tab = open_studio()
-  make_petals(tab)
+  kick_and_zigzag(tab)
   stop_wheel(tab)
   wait(24h)
   expect tab.name_of(wheel()) == "Cobalt plate with 1 freehand line"
@@ -142,7 +138,7 @@ test "a wiggle with no steady rhythm gets no offer" {
   set_time_limit(120s)
   tab = open_studio()
   tab.click("Kick")
-  wiggle(tab, [100, 100, 100, 100, 500, 450, 100, 150, 600, 100, 100, 300])
+  zigzag(tab, [100, 100, 100, 100, 500, 450, 100, 150, 600, 100, 100, 300])
   expect advice(tab)[0] == "Left as drawn" and advice(tab)[1].contains("no steady rhythm")
   tab.press("e")
   expect tab.name_of(wheel()) == "Cobalt plate with 1 freehand line"
@@ -180,7 +176,7 @@ test "a wiggle that's too short, too crowded or too slow for the wheel is told w
 test "a wiggle on a still wheel is told to kick" {
   set_time_limit(120s)
   tab = open_studio()
-  wiggle(tab, [100; 12])
+  zigzag(tab, [100; 12])
   expect advice(tab)[1] == "Those waves didn't travel round the plate. Give the wheel a kick."
   tab.click("Kick")
   expect advice(tab)[1] == "Those waves didn't travel round the plate. Give the wheel a kick."
@@ -189,9 +185,7 @@ test "a wiggle on a still wheel is told to kick" {
 test "a wiggle from side to side is told so, even once the wheel has stopped" {
   set_time_limit(120s)
   tab = open_studio()
-  tab.set_frame_rate(20)
-  tab.click("Kick")
-  follow(tab, 400, 1_200, p => (0.2 * p.sin(), 0.5))
+  kick_and_follow(tab, 400, 1_200, p => (0.2 * p.sin(), 0.5))
   expected: List<Text> = [
     "Left as drawn",
     "Those waves didn't travel round the plate. Wiggle toward the rim and back, not from side to side.",
@@ -208,9 +202,7 @@ test "a wiggle from side to side is told so, even once the wheel has stopped" {
 test "circles round the center are told to move to one side" {
   set_time_limit(120s)
   tab = open_studio()
-  tab.set_frame_rate(20)
-  tab.click("Kick")
-  follow(tab, 400, 2_000, p => (0.1 + 0.3 * p.cos(), 0.3 * p.sin()))
+  kick_and_follow(tab, 400, 2_000, p => (0.1 + 0.3 * p.cos(), 0.3 * p.sin()))
   expect advice(tab) == [
     "Left as drawn",
     "Those circles went round the center. For a border of loops, circle to one side of it.",
@@ -220,9 +212,7 @@ test "circles round the center are told to move to one side" {
 test "a wiggle that overshoots the center is told about its aim, in a card of the usual size" {
   set_time_limit(120s)
   tab = open_studio()
-  tab.set_frame_rate(20)
-  tab.click("Kick")
-  follow(tab, 500, 4_500, p => (0.2 + 0.3 * p.sin(), 0.01))
+  kick_and_follow(tab, 500, 4_500, p => (0.2 + 0.3 * p.sin(), 0.01))
   expect advice(tab) == [
     "Left as drawn",
     "That was hard to follow near the center. At a steady beat, stay clear of it, or swing equally far past it each way.",
@@ -243,7 +233,7 @@ test "the advice leads from the kick to a rhythm, which five wiggles are enough 
   expect advice(tab)[0] == "Kick the wheel"
   tab.click("Kick")
   expect advice(tab)[0] == "Now press on the plate"
-  start_wiggle(tab, [200; 10])
+  start_zigzag(tab, [200; 10])
   expect advice(tab)[0] == "That's a rhythm"
 }
 

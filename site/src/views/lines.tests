@@ -1,10 +1,8 @@
-import json
 import test_tabs { BrowserTab, css, open_tab, wait }
 import ../potter {
-  advice, color, cream_round, dab, fire, is_cream, lay_out, line, lines, open_studio, pick, point,
-  saved_plate, the_wiggle, wheel,
+  advice, change_elsewhere, color, cream_round, dab, fire, is_cream, kick_and_wiggle, lay_out, line,
+  lines, open_studio, pick, point, saved_plate, wheel,
 }
-import ../rules/plate { Plate }
 
 with test_tabs
 
@@ -12,7 +10,7 @@ test "an older stroke can be picked, and has its offer until that's turned down 
   set_time_limit(180s)
   tab = open_studio()
   expect lines(tab) == [] and tab.is_visible("Each line that you trail is listed here.")
-  the_wiggle(tab)
+  kick_and_wiggle(tab)
   when_new = advice(tab)
   dab(tab, "Rust")
   tab.press("e")
@@ -97,11 +95,7 @@ test "the pick returns to the newest when a line comes or goes, but not for a di
       :stroke => dab(tab, "Sky")
       :undo => tab.click("Undo")
       :redo => tab.click("Redo")
-      :other_tab => {
-        var dipped = saved_plate(tab)
-        dipped.ground = :iron
-        tab.store(:local, "plate", json.encode(dipped))
-      }
+      :other_tab => change_elsewhere(tab, it => it.ground = :iron)
       :reload => tab.reload()
       :wipe => for button in ["Wipe", "Undo"] { tab.click(button) }
       :firing => {
@@ -146,12 +140,7 @@ test "E doesn't even a line after another tab has put one like it in its place" 
   tab = open_studio()
   lay_out(tab, "wiggle wiggle wiggle")
   pick(tab, 1)
-  var other = Plate(:cobalt)
-  for mark in saved_plate(tab).marks[1..] {
-    if mark.line is :drawn(stroke) { other.add(stroke, mark.slip, mark.nozzle) }
-  }
-
-  tab.store(:local, "plate", json.encode(other), is_heard: false)
+  other = change_elsewhere(tab, it => it.sponge(0), is_heard: false)
   tab.press("e")
   expect lines(tab) == ["Ochre, freehand", "[Rust, freehand]"] and saved_plate(tab) == other
 }

@@ -1,8 +1,7 @@
-import json
 import test_tabs { BrowserTab, css, wait }
 import ../potter {
-  advice, dab, fire, follow, hold, lay_out, line, lines, open_studio, pick, point, saved_plate,
-  speed, stop_wheel, the_wiggle, wheel,
+  advice, change_elsewhere, dab, fire, follow, hold, kick_and_wiggle, lay_out, line, lines,
+  open_studio, pick, point, saved_plate, speed, stop_wheel, wheel,
 }
 import ../rules/plate { Plate }
 
@@ -30,7 +29,7 @@ test "there's no speed to go back to before the first stroke on a turning wheel"
 test "back at its speed, the same wiggle gets the same offer" {
   set_time_limit(240s)
   tab = open_studio()
-  the_wiggle(tab)
+  kick_and_wiggle(tab)
   expect tab.is_visible("Even to 11")
   (offer, plate) = (advice(tab), saved_plate(tab))
   kick(tab, 1)
@@ -182,7 +181,7 @@ test "going back leaves the pick and its offer, and no change to the plate chang
 
   kick(tab, 1)
   for step in ["Sponge", "Wipe", "Undo", "Redo"] { tab.click(step) }
-  tab.store(:local, "plate", json.encode(Plate(:rust)))
+  change_elsewhere(tab, it => it = Plate(:rust))
   other = open_studio()
   kick(other, 1)
   hold(other, 0.3, 0.0)

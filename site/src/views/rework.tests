@@ -1,10 +1,9 @@
-import json
 import test_tabs { BrowserTab, TestColor, css, wait }
 import ../potter {
-  color, dab, follow, is_cream, lay_out, line, lines, open_studio, pick, point, saved_plate, speed,
-  wheel,
+  change_elsewhere, color, dab, is_cream, kick_and_swing_daisy, lay_out, line, lines, open_studio,
+  pick, point, saved_plate, speed, wheel,
 }
-import ../rules/plate { Mark, Plate }
+import ../rules/plate { Mark }
 import ../rules/polar { Spot }
 
 with test_tabs
@@ -201,9 +200,7 @@ test "a fine trace runs down the middle of a broad border, and is saved and fire
 test "a daisy echoes in until it would be too small" {
   set_time_limit(240s)
   tab = open_studio()
-  tab.set_frame_rate(20)
-  tab.click("Kick")
-  follow(tab, 740, 4_450, p => (0.4 * p.sin(), 0.01 * p.cos()))
+  kick_and_swing_daisy(tab)
   tab.click("Even to 12")
   for _ in 0..5 { tab.click("Echo in") }
   expect lines(tab) == List<Text>.filled(5, "Cream, 12 waves") + ["[Cream, 12 waves]"]
@@ -232,14 +229,6 @@ test "an echo outlasts its source, and sponging every line leaves nothing to pre
   expect lines(tab) == [] and enabled(tab) == [] and tab.is_disabled("Fire the plate")
 }
 
-// Another tab sponges the oldest line, so each position is now the next line's.
-fn sponge_elsewhere(tab: BrowserTab, is_heard: Bool) -> Plate {
-  var other = saved_plate(tab)
-  other.sponge(0)
-  tab.store(:local, "plate", json.encode(other), is_heard: is_heard)
-  other
-}
-
 type Race = unheard | unheard_double_click | mid_press
 
 test "no press lands on a line that another tab's change has put in the pick's place" {
@@ -255,7 +244,8 @@ test "no press lands on a line that another tab's change has put in the pick's p
       tab.pointer_down()
     }
 
-    other = sponge_elsewhere(tab, race == :mid_press)
+    // Without the oldest line, each position is now the next line's.
+    other = change_elsewhere(tab, it => it.sponge(0), is_heard: race == :mid_press)
     match race {
       :unheard => tab.click(button)
       :unheard_double_click => tab.double_click(button)

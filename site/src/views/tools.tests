@@ -1,5 +1,5 @@
 import test_tabs { wait }
-import ../potter { color, cream_round, hold, is_cream, make_petals, open_studio, point, wheel }
+import ../potter { color, cream_round, hold, is_cream, kick_and_zigzag, open_studio, point, wheel }
 
 with test_tabs
 
@@ -38,7 +38,7 @@ test "a stroke and a wipe can each be undone and redone" {
 test "undoing a border while it slides into place brings back the stroke and the offer" {
   set_time_limit(120s)
   tab = open_studio()
-  make_petals(tab)
+  kick_and_zigzag(tab)
   tab.click("Even to 10")
   wait(300ms)
   tab.click("Undo")

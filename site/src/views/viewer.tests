@@ -1,5 +1,7 @@
 import test_tabs { BrowserTab, css, wait }
-import ../potter { fire, follow, hold, lay_out, open_studio, pick, shelved, stop_wheel }
+import ../potter {
+  fire, hold, kick_and_swing_daisy, lay_out, open_studio, pick, shelved, stop_wheel,
+}
 
 with test_tabs
 
@@ -35,9 +37,7 @@ test "a fired plate's caption numbers its borders only if a count repeats" {
   tab.click("Braid")
   expect fired_caption(tab) == "Cobalt plate with 2 borders of 11 waves, under clear glaze."
 
-  tab.set_frame_rate(20)
-  tab.click("Kick")
-  follow(tab, 740, 4_450, p => (0.4 * p.sin(), 0.01 * p.cos()))
+  kick_and_swing_daisy(tab)
   tab.set_frame_rate(4)
   tab.click("Even to 12")
   stop_wheel(tab)

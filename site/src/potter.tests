@@ -146,6 +146,10 @@ pub fn change_elsewhere(
 pub fn line(row: Int) -> Text { css("#lines label:nth-child({row}) input") }
 pub fn pick(tab: BrowserTab, row: Int) { tab.click(line(row)) }
 
+pub const rework_buttons: List<Text> = [
+  "Recolor", "Sponge", "Echo out", "Echo in", "Braid", "Trace",
+]
+
 // The names in the list, with brackets round the one that's picked.
 pub fn lines(tab: BrowserTab) -> List<Text> {
   var names = tab.texts(css("#lines label"))

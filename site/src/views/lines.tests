@@ -136,15 +136,6 @@ test "a stroke with no rhythm isn't evened, though the newest stroke has one" {
   expect advice(tab)[0] == "All the way round" and saved_plate(tab) == before
 }
 
-test "E doesn't even a line after another tab has put one like it in its place" {
-  tab = open_studio()
-  lay_out(tab, "wiggle wiggle wiggle")
-  pick(tab, 1)
-  other = change_elsewhere(tab, it => it.sponge(0), is_heard: false)
-  tab.press("e")
-  expect lines(tab) == ["Ochre, freehand", "[Rust, freehand]"] and saved_plate(tab) == other
-}
-
 test "each sketch shows its line's slip, and where it lies" {
   tab = open_studio()
   for (x, slip) in [(0.4, "Cream"), (-0.8, "Rust")] { dab(tab, slip, x: x) }

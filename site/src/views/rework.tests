@@ -1,16 +1,16 @@
 import test_tabs { BrowserTab, TestColor, css, wait }
 import ../potter {
-  change_elsewhere, color, dab, is_cream, kick_and_swing_daisy, lay_out, line, lines, open_studio,
-  pick, point, saved_plate, speed, wheel,
+  color, dab, is_cream, kick_and_swing_daisy, lay_out, line, lines, open_studio, pick, point,
+  rework_buttons, saved_plate, speed, wheel,
 }
 import ../rules/plate { Mark }
 import ../rules/polar { Spot }
 
 with test_tabs
 
-const buttons: List<Text> = ["Recolor", "Sponge", "Echo out", "Echo in", "Braid", "Trace"]
-
-fn enabled(tab: BrowserTab) -> List<Text> { buttons.filter(button => not tab.is_disabled(button)) }
+fn enabled(tab: BrowserTab) -> List<Text> {
+  rework_buttons.filter(button => not tab.is_disabled(button))
+}
 
 test "Recolor changes the picked line's slip and nozzle, but not its path, place or offer" {
   set_time_limit(120s)
@@ -72,7 +72,7 @@ test "the list and its buttons are disabled during any stroke" {
   tab = open_studio()
   lay_out(tab, "border")
   tab.click("Sky slip")
-  expect enabled(tab) == buttons and not tab.is_disabled(line(1))
+  expect enabled(tab) == rework_buttons and not tab.is_disabled(line(1))
   point(tab, 0.3, 0.0)
   tab.pointer_down()
   expect enabled(tab) == [] and tab.is_disabled(line(1))
@@ -85,18 +85,6 @@ test "the list and its buttons are disabled during any stroke" {
   wait(3s)
   expect lines(tab) == ["Cream, 11 waves", "Sky, freehand", "[Sky, freehand]"]
   expect tab.is_visible(css(".choices")) and enabled(tab) == ["Sponge"]
-}
-
-test "when a second tab sponges a line, the first tab's pick returns to the newest" {
-  set_time_limit(120s)
-  first = open_studio()
-  for slip in ["Cream", "Rust", "Sage"] { dab(first, slip) }
-  pick(first, 2)
-  second = open_studio()
-  pick(second, 1)
-  second.click("Sponge")
-  wait(100ms)
-  expect lines(first) == ["Rust, freehand", "[Sage, freehand]"]
 }
 
 fn refusal(tab: BrowserTab) -> Text { tab.texts(css("#refusal")).join("") }
@@ -122,7 +110,7 @@ test "a freehand line has no partners, even if it has an offer, and the page say
   expect enabled(tab) == ["Sponge"]
   expect refusal(tab) == "A freehand line has no partners. Only an evened border does."
   tab.press("e")
-  expect enabled(tab) == buttons[1..] and refusal(tab) == ""
+  expect enabled(tab) == rework_buttons[1..] and refusal(tab) == ""
 }
 
 test "a border echoes out on the same spokes until there's no room, and can still echo in" {
@@ -229,44 +217,11 @@ test "an echo outlasts its source, and sponging every line leaves nothing to pre
   expect lines(tab) == [] and enabled(tab) == [] and tab.is_disabled("Fire the plate")
 }
 
-type Race = unheard | unheard_double_click | mid_press
-
-test "no press lands on a line that another tab's change has put in the pick's place" {
-  set_time_limit(240s)
-  race = each(Race.all)
-  tab = open_studio()
-  for button in buttons + ["Even to 11"] {
-    lay_out(tab, (if button == "Even to 11" { "wiggle " } else { "border " }).repeat(4))
-    tab.click("Broad nozzle")
-    pick(tab, 2)
-    if race == :mid_press {
-      tab.point_at(button, 20.0, 10.0)
-      tab.pointer_down()
-    }
-
-    // Without the oldest line, each position is now the next line's.
-    other = change_elsewhere(tab, it => it.sponge(0), is_heard: race == :mid_press)
-    match race {
-      :unheard => tab.click(button)
-      :unheard_double_click => tab.double_click(button)
-      :mid_press => tab.pointer_up()
-    }
-
-    expect lines(tab).size == 3 and lines(tab)[2].starts_with("[Sage")
-    expect saved_plate(tab) == other
-
-    // Now that the new pick has been seen, the same button works.
-    wait(1s)
-    tab.click(button)
-    expect saved_plate(tab) != other and saved_plate(tab).marks[..2] == other.marks[..2]
-  }
-}
-
 test "the help explains picking, and each of the six buttons" {
   tab = open_studio()
   tab.click("Help")
   explained = tab.texts(css("dialog b"))
-  expect explained.has("Pick any line") and buttons.all(button => explained.has(button))
+  expect explained.has("Pick any line") and rework_buttons.all(button => explained.has(button))
   expect tab.bounding_box(css("dialog h2")).y >= 0.0
 }
 

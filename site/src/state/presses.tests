@@ -1,7 +1,7 @@
 import test_tabs { BrowserTab, css, wait }
 import ../potter {
-  fire, hold, kick_and_wiggle, lay_out, line, lines, open_studio, put_down_trailer, saved_plate,
-  speed, stop_wheel, wheel,
+  advice, change_elsewhere, dab, fire, hold, kick_and_wiggle, lay_out, line, lines, open_studio,
+  pick, put_down_trailer, saved_plate, speed, stop_wheel, wheel,
 }
 
 with test_tabs
@@ -27,6 +27,12 @@ fn press_down(tab: BrowserTab, device: Device, place: Place) {
 
   tab.point_at(front, place.x - box.x, place.y - box.y)
   tab.pointer_down()
+}
+
+// A step that named the control would wait for it to be enabled.
+fn press_disabled(tab: BrowserTab, device: Device, control: Str) {
+  expect tab.is_disabled(control)
+  press_down(tab, device, middle_of(tab, control))
 }
 
 fn let_go(tab: BrowserTab, device: Device) {
@@ -155,8 +161,7 @@ test "a double press beside Help closes it, and does nothing to any control bene
 // Holds a press on a disabled control while these keys end Show me's stroke and enable it.
 fn expect_no_effect(tab: BrowserTab, device: Device, control: Str, keys: [Str]) {
   tab.click("Show me")
-  expect tab.is_disabled(control)
-  press_down(tab, device, middle_of(tab, control))
+  press_disabled(tab, device, control)
   for key in keys { tab.press(key) }
   expect tab.is_enabled(control)
   before = (tab.screen(), saved_plate(tab))
@@ -184,6 +189,33 @@ test "a press that begins on any disabled control does nothing, though it's enab
   }
 }
 
+test "a press that begins on the disabled Sponge removes no line, though its stroke ends" {
+  set_time_limit(120s)
+  tab = open_studio()
+  tab.resize(1366, 800)
+  for slip in ["Cream", "Rust"] { dab(tab, slip) }
+  tab.click("Sage slip")
+  pick(tab, 1)
+  tab.click("Kick")
+  tab.focus(wheel())
+  tab.key_down("space")
+  wait(1s)
+  press_disabled(tab, :mouse, "Sponge")
+  tab.pointer_up()
+  tab.key_up("space")
+  expect lines(tab) == ["Cream, freehand", "Rust, freehand", "[Sage, freehand]"]
+  before = saved_plate(tab)
+
+  tab.click("Show me")
+  wait(1s)
+  press_disabled(tab, :mouse, "Sponge")
+  wait(4s)
+  tab.pointer_up()
+  expect lines(tab).size == 4
+  tab.click("Sponge")
+  expect saved_plate(tab) == before
+}
+
 test "a press that begins before a button appears doesn't land on it" {
   set_time_limit(120s)
   device = each(Device.all)
@@ -195,4 +227,48 @@ test "a press that begins before a button appears doesn't land on it" {
   tab.press("ctrl+z")
   let_go(tab, device)
   expect tab.is_visible("Even to 11") and lines(tab) == ["[Cream, freehand]"]
+}
+
+test "a double click on Sponge removes one line" {
+  tab = open_studio()
+  lay_out(tab, "dot dot dot")
+  pick(tab, 1)
+  tab.double_click("Sponge")
+  expect lines(tab) == ["Ochre, freehand", "[Rust, freehand]"]
+}
+
+test "a key that's held on a button while another tab moves the pick does nothing" {
+  set_time_limit(120s)
+  tab = open_studio()
+  for button in ["Sponge", "Even to 11"] {
+    lay_out(tab, "wiggle wiggle wiggle")
+    pick(tab, 2)
+    tab.focus(button)
+    tab.key_down("space")
+    other = change_elsewhere(tab, it => it.sponge(0))
+    tab.key_up("space")
+    expect saved_plate(tab) == other
+    tab.press_in(button, "space")
+    expect saved_plate(tab) != other
+  }
+}
+
+test "a click on the disabled Same speed doesn't end a stroke that Space is holding" {
+  tab = open_studio()
+  tab.click("Kick")
+  tab.focus(wheel())
+  tab.key_down("space")
+  press_disabled(tab, :mouse, css(".same-speed"))
+  tab.pointer_up()
+  expect advice(tab)[0] == "Trailing" and lines(tab) == []
+  tab.key_up("space")
+  expect lines(tab) == ["[Cream, freehand]"]
+}
+
+test "a double press on a plate on the shelf takes it down, and doesn't put it back" {
+  set_time_limit(120s)
+  tab = open_studio()
+  tab.resize(1366, 800)
+  press_twice(tab, each(Device.all), middle_of(tab, "Harvest"))
+  expect tab.is_visible("Back to the wheel")
 }

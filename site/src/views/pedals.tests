@@ -103,22 +103,6 @@ test "S does nothing during a stroke, whose speed is the one that it began at" {
   expect button(tab) == "Back to 45 rpm"
 }
 
-test "a click on the disabled button doesn't end a stroke that Space is holding" {
-  tab = open_studio()
-  kick(tab, 1)
-  tab.focus(wheel())
-  tab.key_down("space")
-
-  // A step can't name a disabled button, so this aims at the corner of the row that it fills.
-  row = tab.bounding_box(css(".speed"))
-  tab.point_at(css(".speed"), row.width - 30.0, row.height - 20.0)
-  tab.pointer_down()
-  tab.pointer_up()
-  expect advice(tab)[0] == "Trailing" and lines(tab) == []
-  tab.key_up("space")
-  expect lines(tab) == ["[Cream, freehand]"]
-}
-
 test "Show me's speed counts, and outlasts a firing but not a reload" {
   set_time_limit(120s)
   tab = open_studio()

@@ -1,7 +1,7 @@
 import test_tabs { BrowserTab, TestColor, css, wait }
 import ../potter {
   color, dab, is_cream, kick_and_swing_daisy, lay_out, line, lines, open_studio, pick, point,
-  rework_buttons, saved_plate, speed, wheel,
+  rework_buttons, saved_plate, speed,
 }
 import ../rules/plate { Mark }
 import ../rules/polar { Spot }
@@ -47,14 +47,6 @@ test "a sponge uncovers what lay under the line, and Undo puts that back in its 
   tab.click("Undo")
   expect saved_plate(tab) == before and not is_cream(tab, 0.3, 0.0)
   expect lines(tab) == ["Cream, freehand", "Rust, freehand", "[Sage, freehand]"]
-}
-
-test "a double click on Sponge removes one line" {
-  tab = open_studio()
-  lay_out(tab, "dot dot dot")
-  pick(tab, 1)
-  tab.double_click("Sponge")
-  expect lines(tab) == ["Ochre, freehand", "[Rust, freehand]"]
 }
 
 test "a line that's sponged while it slides into place is gone" {
@@ -223,39 +215,4 @@ test "the help explains picking, and each of the six buttons" {
   explained = tab.texts(css("dialog b"))
   expect explained.has("Pick any line") and rework_buttons.all(button => explained.has(button))
   expect tab.bounding_box(css("dialog h2")).y >= 0.0
-}
-
-// Pointing at the button itself would wait for it to be enabled.
-fn press_disabled(tab: BrowserTab, button: Str) {
-  (box, group) = (tab.bounding_box(button), tab.bounding_box(css(".rework")))
-  tab.point_at(css(".rework"), box.x - group.x + 20.0, box.y - group.y + 10.0)
-  expect tab.is_disabled(button)
-  tab.pointer_down()
-}
-
-test "a press that begins on the disabled Sponge removes no line, though its stroke ends" {
-  set_time_limit(120s)
-  tab = open_studio()
-  tab.resize(1366, 800)
-  for slip in ["Cream", "Rust"] { dab(tab, slip) }
-  tab.click("Sage slip")
-  pick(tab, 1)
-  tab.click("Kick")
-  tab.focus(wheel())
-  tab.key_down("space")
-  wait(1s)
-  press_disabled(tab, "Sponge")
-  tab.pointer_up()
-  tab.key_up("space")
-  expect lines(tab) == ["Cream, freehand", "Rust, freehand", "[Sage, freehand]"]
-  before = saved_plate(tab)
-
-  tab.click("Show me")
-  wait(1s)
-  press_disabled(tab, "Sponge")
-  wait(4s)
-  tab.pointer_up()
-  expect lines(tab).size == 4
-  tab.click("Sponge")
-  expect saved_plate(tab) == before
 }

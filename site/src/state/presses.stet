@@ -1,5 +1,17 @@
-// Stops a press from reaching something that the potter didn't see under it.
+// Stops a press from doing what the potter didn't mean. There are five guards, and each stops a
+// press that the others let through.
+//
+// 1. `guard`, for the whole page: a click on a control that was disabled or missing when the press
+//    began, and the second half of a double press whose first half closed something.
+// 2. `is_second_click`, for Sponge: the second half of a double click on a button that stays.
+// 3. `pick_key`, for the buttons that work on the pick: a press that's under way as another tab
+//    moves the pick, though its button stays enabled.
+// 4. `keep_focus`, for Same speed: the move of the focus, which comes before any click.
+// 5. The full-window dialog in views/viewer.css: the second half of a double press whose first half
+//    opened a fired plate, which would otherwise land beside that and close it.
 import browser
+import ./saving
+import ./studio
 
 // The second half of a double press begins this soon after the first ends, and this near to it.
 const double_press_time = 500ms
@@ -67,4 +79,18 @@ fn follows_closing(event: browser.PointerEvent) -> Bool {
 fn drop(event: browser.PointerEvent) {
   event.prevent_default()
   event.stop_propagation()
+}
+
+// Other buttons count a double click twice. Sponge's second would remove a line that nobody had
+// seen picked.
+pub fn is_second_click(event: PointerEvent) -> Bool { event.click_count >= 2 }
+
+// Buttons that have this for a key are made afresh when another tab changes the plate. A press that
+// began on the old ones then has nothing to land on, and to `guard` they've closed.
+pub live pick_key = saving.outside_changes
+
+// A press moves the focus even if its button is disabled, which would end a stroke that Space
+// holds. Only Same speed promises to leave a stroke alone.
+pub fn keep_focus(event: PointerEvent) {
+  if studio.is_trailing { event.prevent_default() }
 }

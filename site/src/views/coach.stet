@@ -5,7 +5,7 @@ import ../rules/plate { Mark }
 import ../rules/polar { Spot }
 import ../state/decoration
 import ../state/picking
-import ../state/saving
+import ../state/presses
 import ../state/studio
 
 live last_word = advice.between_strokes(decoration.picked, studio.rpm > 0)
@@ -14,7 +14,7 @@ live current = if studio.stroke is some(stroke) { advice.during(stroke) } else {
 pub view Coach() {
   <section class="coach card" aria-label="Rhythm" aria-live="polite">
     if studio.offer is some(offer) and decoration.picked is some(mark) {
-      <Choice key={saving.outside_changes} offer={offer} mark={mark}/>
+      <Choice key={presses.pick_key} offer={offer} mark={mark}/>
     } else {
       <h2>{@current.title}</h2>
       <p>{@current.detail}</p>

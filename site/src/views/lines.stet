@@ -4,7 +4,7 @@ import ../rules/plate { Mark }
 import ../rules/polar { Spot }
 import ../state/decoration
 import ../state/picking
-import ../state/saving
+import ../state/presses
 import ../state/studio
 import ./rework { Rework }
 
@@ -15,7 +15,7 @@ pub view Lines() {
   <section class="lines card" aria-label="Lines">
     <fieldset disabled={studio.is_trailing} aria-label="Picked line">
       <LineList/>
-      <Rework key={saving.outside_changes}/>
+      <Rework key={presses.pick_key}/>
     </fieldset>
   </section>
 }

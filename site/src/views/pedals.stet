@@ -1,6 +1,7 @@
 // What the foot does, and how fast the wheel is going.
 import icons { Icon }
 import ../rules/wheel { rpm_of }
+import ../state/presses
 import ../state/studio
 
 pub view Pedals() {
@@ -15,12 +16,11 @@ pub view Pedals() {
     <div class="speed">
       <p id="speed"><b>"{studio.rpm}"</b>" rpm"</p>
       <button on.click={studio.brake()}>"Brake"</button>
-      // Even when it's disabled, a press would move the focus, and end a stroke that Space holds.
       <button
         class="same-speed"
         disabled={not studio.can_restore_speed}
         on.click={studio.restore_speed()}
-        on.pointerdown={if studio.is_trailing { event.prevent_default() }}
+        on.pointerdown={presses.keep_focus(event)}
       >
         if studio.last_speed is some(speed) { "Back to {rpm_of(speed)} rpm" } else { "Same speed" }
       </button>

@@ -2,6 +2,7 @@
 import ../rules/advice
 import ../rules/partner { Partner }
 import ../state/decoration
+import ../state/presses
 import ../state/studio
 
 pub view Rework() {
@@ -13,10 +14,9 @@ pub view Rework() {
     <button disabled={not @can_recolor} on.click={decoration.recolor(studio.slip, studio.nozzle)}>
       "Recolor"
     </button>
-    // The second half of a double click would land on a line that nobody had seen picked.
     <button
       disabled={decoration.is_bare}
-      on.click={if event.click_count < 2 { decoration.sponge() }}
+      on.click={if not presses.is_second_click(event) { decoration.sponge() }}
     >
       "Sponge"
     </button>

@@ -1,4 +1,5 @@
-/* It fills the window, so the second half of a double click can't land outside and close it. */
+/* It fills the window, so the second half of a double click can't land outside and close it.
+   That's one of the guards that state/presses.stet lists. */
 .viewer {
   inset: 0;
   width: 100%;

@@ -200,6 +200,16 @@ pub fn cream_round(tab: BrowserTab, radius: F64, count: Size) -> List<Bool> {
   colors_round(tab, radius, count).map(looks_cream)
 }
 
+// How many separate runs of true there are, going round a circle.
+pub fn runs(round: [Bool]) -> Int {
+  var count = 0
+  for i, is_on in round {
+    if is_on and not round[(i + 1) % round.size] { count += 1 }
+  }
+
+  count
+}
+
 pub fn colors_round(tab: BrowserTab, radius: F64, count: Size) -> List<TestColor> {
   (middle, _) = pixel(tab, 0.0, 0.0)
   reach = middle * radius / 1.3

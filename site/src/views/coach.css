@@ -13,18 +13,7 @@ p { margin: 0; color: var(--muted-foreground) }
 .choices { display: grid; grid-template-columns: 1fr 1fr; gap: 0.5rem; margin-top: 0.25rem }
 .choices button { gap: 0.5rem; height: auto; padding: 0.5rem }
 
-svg {
-  width: 2.4rem;
-  height: auto;
-  fill: none;
-  stroke: currentColor;
-  stroke-width: 4;
-  stroke-linecap: round;
-  stroke-linejoin: round;
-}
-
 @media (min-width: 68rem) {
   .coach { min-height: 12.5rem }
   .choices button { flex-direction: column; gap: 0.25rem }
-  svg { width: clamp(3.5rem, 100svh - 45.75rem, 6.5rem) }
 }

@@ -2,11 +2,11 @@
 import ../rules/advice
 import ../rules/offer { Offer }
 import ../rules/plate { Mark }
-import ../rules/polar { Spot }
 import ../state/decoration
 import ../state/picking
 import ../state/presses
 import ../state/studio
+import ./sketch { ShapeSketch }
 
 live last_word = advice.between_strokes(decoration.picked, studio.rpm > 0)
 live current = if studio.stroke is some(stroke) { advice.during(stroke) } else { @last_word }
@@ -29,25 +29,12 @@ pub view Choice(offer: Offer, mark: Mark) {
   <p>"Your hand made {@tenths / 10}.{@tenths % 10} waves a turn."</p>
   <div class="choices">
     <button on.click={picking.decline_offer()}>
-      <Sketch spots={mark.line.spots()}/>
+      <ShapeSketch spots={mark.line.spots()}/>
       "Keep as drawn"
     </button>
     <button class="primary" on.click={decoration.accept_offer()}>
-      <Sketch spots={offer.border.outline()}/>
+      <ShapeSketch spots={offer.border.outline()}/>
       "Even to {offer.border.waves}"
     </button>
   </div>
-}
-
-view Sketch(spots: [Spot]) {
-  <svg viewBox="-100 -100 200 200" aria-hidden="true"><polyline points={fitted(spots)}/></svg>
-}
-
-// The spots as SVG points, enlarged so that the farthest is 95 from the center.
-fn fitted(spots: [Spot]) -> Text {
-  points = spots.map(spot => spot.point())
-  var farthest = 0.01
-  for point in points { farthest = max(farthest, point.distance()) }
-  scale = 95.0 / farthest
-  points.map(it => "{(it.x * scale).to_fixed(1)},{(it.y * scale).to_fixed(1)}").join(" ")
 }

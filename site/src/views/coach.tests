@@ -1,33 +1,10 @@
-import test_tabs { BrowserTab, TestColor, css, wait }
+import test_tabs { TestColor, css, wait }
 import ../potter {
   advice, colors_round, cream_round, follow, hold, is_cream, kick_and_follow, kick_and_swing_daisy,
-  kick_and_zigzag, open_studio, point, speed, start_zigzag, stop_wheel, wheel, zigzag,
+  kick_and_zigzag, open_studio, point, runs, speed, start_zigzag, stop_wheel, wheel, zigzag,
 }
 
 with test_tabs
-
-// How many separate runs of true there are, going round a circle.
-fn runs(round: [Bool]) -> Int {
-  var count = 0
-  for i, is_on in round {
-    if is_on and not round[(i + 1) % round.size] { count += 1 }
-  }
-
-  count
-}
-
-const keep_button = ".choices button:first-child"
-const even_button = ".choices .primary"
-
-fn sketch_points(tab: BrowserTab, holder: Str) -> List<Text> {
-  points = tab.attribute(css("{holder} polyline"), "points") else panic("no sketch")
-  points.words().list().map(word => "{word}")
-}
-
-fn distance(point: Str) -> F64 {
-  [x, y] = point.split(',').list().filter_map(part => part.to_float()) else panic("not a point")
-  x.hypot(y)
-}
 
 test "a steady wiggle is evened into the nearest whole number of waves, all the way round" {
   set_time_limit(120s)
@@ -60,31 +37,6 @@ test "a daisy is evened into twelve petals, which meet in the middle" {
   expect runs(cream_round(tab, 0.39, 120)) == 12
   expect not cream_round(tab, 0.43, 120).has(true)
   expect is_cream(tab, 0.0, 0.0)
-}
-
-test "the offer's sketches show the open stroke and the closed border" {
-  set_time_limit(120s)
-  tab = open_studio()
-  kick_and_zigzag(tab)
-  (drawn, evened) = (sketch_points(tab, keep_button), sketch_points(tab, even_button))
-  expect drawn.first() != drawn.last() and evened.first() == evened.last()
-  expect runs(drawn.map(point => distance(point) > 83.0)) == 6
-  expect runs(evened.map(point => distance(point) > 83.0)) == 10
-}
-
-fn farthest(tab: BrowserTab, holder: Str) -> F64 {
-  var found = 0.0
-  for point in sketch_points(tab, holder) { found = max(found, distance(point)) }
-  found
-}
-
-test "the offer's sketches are enlarged to fill their frames, and the list's isn't" {
-  set_time_limit(240s)
-  tab = open_studio()
-  tab.resize(1366, 800)
-  kick_and_swing_daisy(tab)
-  for button in [keep_button, even_button] { expect farthest(tab, button).is_near(95.0, 0.1) }
-  expect farthest(tab, "#lines").is_near(38.0, 1.0)
 }
 
 test "an offer can be turned down, and the next stroke gets its own" {

@@ -41,17 +41,3 @@ input:enabled { cursor: pointer }
 input:enabled:not(:checked):hover { background: #ffffff10 }
 input:checked { background: #e39a5222; box-shadow: inset 0 0 0 1px var(--primary) }
 input:focus-visible { outline: 2px solid var(--foreground); outline-offset: -2px }
-
-svg {
-  flex: none;
-  width: 2.1rem;
-  height: 2.1rem;
-  border-radius: 50%;
-  background: #120e0c;
-  box-shadow: 0 0 0 1px #fff2;
-  fill: none;
-  stroke-linecap: round;
-  stroke-linejoin: round;
-}
-
-.of-cobalt, .of-iron { background: #d8cbb8 }

@@ -136,16 +136,6 @@ test "a stroke with no rhythm isn't evened, though the newest stroke has one" {
   expect advice(tab)[0] == "All the way round" and saved_plate(tab) == before
 }
 
-test "each sketch shows its line's slip, and where it lies" {
-  tab = open_studio()
-  for (x, slip) in [(0.4, "Cream"), (-0.8, "Rust")] { dab(tab, slip, x: x) }
-  for (row, color, place) in [(1, "#eee3cb", "38,"), (2, "#b56a4c", "-76,")] {
-    sketch = css("#lines label:nth-child({row}) polyline")
-    expect tab.attribute(sketch, "stroke") == color
-    expect (tab.attribute(sketch, "points") else "").starts_with(place)
-  }
-}
-
 fn is_in_list(tab: BrowserTab, row: Int) -> Bool {
   (list, box) = (tab.bounding_box(css("#lines")), tab.bounding_box(line(row)))
   list.y - 1.0 <= box.y and box.y + box.height <= list.y + list.height + 1.0

@@ -8,7 +8,7 @@ import ../rules/polar { radians, turn }
 import ../rules/wheel { Wheel }
 import ./clay
 import ./sheet { Sheet }
-import ./trail { daylight, paint_trail, path_along }
+import ./trail { paint_trail, path_along, window_angle }
 
 const views = 4
 
@@ -42,7 +42,7 @@ fn Face.add(edit self, mark: Mark) {
   @marks.push(mark)
   path = path_along(mark.line.spots())
   for i, sheet in @sheets {
-    light = daylight + tau * F64(i) / F64(views)
+    light = window_angle + tau * F64(i) / F64(views)
     paint_trail(sheet.pen, path, mark.slip, mark.nozzle, light: light)
   }
 }

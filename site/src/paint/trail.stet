@@ -5,7 +5,7 @@ import ../rules/materials { Nozzle, Slip }
 import ../rules/polar { Spot }
 
 // The direction of the window, which is up and to the left.
-pub const daylight = -0.75 * pi
+pub const window_angle = -0.75 * pi
 
 // A smooth curve along the spots, of which there has to be at least one.
 pub fn path_along(spots: [Spot]) -> Path2D {
@@ -31,7 +31,7 @@ pub fn paint_trail(
   path: Path2D,
   slip: Slip,
   nozzle: Nozzle,
-  light: F64 = daylight,
+  light: F64 = window_angle,
 ) {
   for coat in Coat.all {
     shift = coat.toward_light * nozzle.width

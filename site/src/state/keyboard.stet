@@ -44,7 +44,7 @@ pub fn work_pedals(event: KeyEvent) {
   match pedal {
     :kick => if not event.repeat { studio.kick() }
     :brake => studio.brake()
-    :same_speed => studio.restore_speed()
+    :same_speed => studio.slow_to_same_speed()
   }
 }
 

@@ -2,7 +2,7 @@
 import ../rules/materials { Nozzle, Slip }
 import ../rules/polar { Spot }
 import ../rules/stroke { Stroke }
-import ../rules/wheel { Speed, StepMs, Wheel, longest_step_ms }
+import ../rules/wheel { Speed, StepMs, Wheel }
 import ./animations
 import ./decoration
 import ./frames { on_each_frame }
@@ -28,12 +28,12 @@ tested claim if @is_trailing { @tip is not none and @holder is not none }
 // A new stroke sets aside the offer on the picked one.
 pub live offer = if @is_trailing { none } else { decoration.offer }
 
-// The speed at which the last stroke on a turning wheel began.
-pub var last_speed: Speed? = none
+// What Same speed goes back to: the speed at which the last stroke on a turning wheel began.
+pub var same_speed: Speed? = none
 
 // A wheel that's slower than that has to be kicked first.
-pub live can_restore_speed =
-  @last_speed is some(speed) and speed <= @wheel.speed and not @is_trailing
+pub live can_slow_to_same_speed =
+  @same_speed is some(speed) and speed <= @wheel.speed and not @is_trailing
 
 pub live can_undo = @is_trailing or history.can_undo
 
@@ -45,8 +45,8 @@ pub fn kick() {
 
 pub fn brake() { @wheel.brake() }
 
-pub fn restore_speed() {
-  claim if old @stroke is none and old @last_speed is some(speed) and speed <= old @wheel.speed {
+pub fn slow_to_same_speed() {
+  claim if old @stroke is none and old @same_speed is some(speed) and speed <= old @wheel.speed {
     @wheel.speed == speed
   } else {
     @wheel == old @wheel
@@ -59,7 +59,7 @@ pub fn restore_speed() {
   claim never uses Storage
   claim @stroke == old @stroke and @tip == old @tip and @holder == old @holder
 
-  if @can_restore_speed and @last_speed is some(speed) { @wheel.slow_to(speed) }
+  if @can_slow_to_same_speed and @same_speed is some(speed) { @wheel.slow_to(speed) }
 }
 
 pub fn choose_slip(chosen: Slip) { @slip = chosen }
@@ -72,13 +72,13 @@ pub fn aim(hand: Hand, spot: Spot?) {
 
 pub fn squeeze(hand: Hand, spot: Spot) {
   claim if old @stroke is none and @wheel.speed > 0 {
-    @last_speed == @wheel.speed
+    @same_speed == @wheel.speed
   } else {
-    @last_speed == old @last_speed
+    @same_speed == old @same_speed
   }
 
   if @is_trailing { return }
-  if @rpm > 0 { @last_speed = @wheel.speed }
+  if @rpm > 0 { @same_speed = @wheel.speed }
   @holder = hand
   @tip = spot
   @stroke = Stroke(spot, @wheel)

@@ -18,11 +18,11 @@ pub view Pedals() {
       <button on.click={studio.brake()}>"Brake"</button>
       <button
         class="same-speed"
-        disabled={not studio.can_restore_speed}
-        on.click={studio.restore_speed()}
+        disabled={not studio.can_slow_to_same_speed}
+        on.click={studio.slow_to_same_speed()}
         on.pointerdown={presses.keep_focus(event)}
       >
-        if studio.last_speed is some(speed) { "Back to {rpm_of(speed)} rpm" } else { "Same speed" }
+        if studio.same_speed is some(speed) { "Back to {rpm_of(speed)} rpm" } else { "Same speed" }
       </button>
     </div>
   </div>

@@ -2,7 +2,7 @@
 import browser
 import ../paint/fired
 import ../paint/sheet { Sheet }
-import ../paint/trail { daylight }
+import ../paint/trail { window_angle }
 import ../rules/piece { Piece }
 import ../state/collection
 import ../state/studio
@@ -34,16 +34,18 @@ view Thumbnail(piece: Piece) {
       root: canvas.closest("ul"),
     ).observe(canvas)
 
-    await until @is_in_view and not studio.is_trailing and not rest.running
+    await until @is_in_view and not studio.is_trailing and not keep_next_waiting.running
     surface = fired.surface_of(piece, thumbnail_pixels)
-    fired.show(Sheet.on(canvas, thumbnail_pixels, 1.0), surface, daylight)
-    rest()
+    fired.show(Sheet.on(canvas, thumbnail_pixels, 1.0), surface, window_angle)
+    keep_next_waiting()
   }
 
   <canvas on.mount={await paint_in_turn(element)}></canvas>
 }
 
-action rest() {
+// This is how the plates take turns. None is painted while it runs, so the wheel gets a few frames
+// between one and the next.
+action keep_next_waiting() {
   restart if running
 
   await sleep(40ms)

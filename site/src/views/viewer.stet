@@ -5,7 +5,7 @@ import math { pi }
 import widgets/dialog
 import ../paint/fired
 import ../paint/sheet { Sheet }
-import ../paint/trail { daylight }
+import ../paint/trail { window_angle }
 import ../rules/piece { Piece }
 import ../state/collection { Viewing }
 import ../state/frames { on_each_frame }
@@ -16,7 +16,7 @@ const light_step = pi / 8.0
 
 pub view Viewer(viewing: Viewing, piece: Piece) {
   var ms_left = if viewing.is_from_kiln { firing_ms } else { 0 }
-  var light = daylight
+  var light = window_angle
   live is_hot = @ms_left > 0
   live chalk = F64(@ms_left) / F64(firing_ms)
 

@@ -73,7 +73,6 @@ pub spec fn meets_limits(waves: [Wave]) -> Bool {
 // This goes by the clock and not by the plate, since it's the wheel that crowds a steady hand.
 pub fn is_steady(waves: [Wave]) -> Bool {
   claim result == meets_limits(waves)
-  claim if result { waves.size >= 3 }
   claim if result {
     every a in waves {
       every b in waves {

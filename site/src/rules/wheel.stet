@@ -43,7 +43,6 @@ pub fn Wheel.brake(edit self) {
 // Brakes to just this speed. A wheel that's slower would need a kick, and is left as it is.
 pub fn Wheel.slow_to(edit self, speed: Speed) {
   claim if old @speed >= speed { @speed == speed } else { @speed == old @speed }
-  claim @speed <= old @speed
   claim @angle == old @angle
 
   @speed = min(@speed, speed)

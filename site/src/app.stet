@@ -55,6 +55,7 @@ claim before decoration.step_back() { studio.finish_stroke called }
 
 // A tab that missed another's save mustn't write over it.
 claim before decoration.put_on_wheel(_) { saving.catch_up called }
+claim never uses saving.save except [decoration.put_on_wheel, saving.give_way]
 
 view Page() {
   task guard_presses { presses.guard() }

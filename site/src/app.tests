@@ -1,7 +1,27 @@
 import test_tabs { BrowserTab, css, open_tab, wait }
-import ./potter { fire, hold, open_studio, pick, speed, stop_wheel, wheel, zigzag }
+import ./potter {
+  advice, fire, hold, lines, open_studio, pick, shelved, speed, stop_wheel, wheel, zigzag,
+}
 
 with test_tabs
+
+test "README.md's first plate comes out as it says" {
+  set_time_limit(120s)
+  tab = open_studio()
+  tab.click("Show me")
+  wait(4_500ms)
+  expect advice(tab)[0] == "Close the border?"
+  count = if tab.is_visible("Even to 15") { 15 } else { 14 }
+  for button in ["Even to {count}", "Rust slip", "Braid"] { tab.click(button) }
+  expect lines(tab) == ["Cream, {count} waves", "[Rust, {count} waves]"]
+
+  for button in ["Honey glaze", "Fire the plate"] { tab.click(button) }
+  wait(3s)
+  expect tab.texts(css(".piece h2, .piece p"))
+    == ["Plate 1", "Cobalt plate with 2 borders of {count} waves, under honey glaze."]
+  tab.click("Back to the wheel")
+  expect shelved(tab) == ["Plate 1"]
+}
 
 test "the wheel waits for a kick, and then coasts to a stop" {
   set_time_limit(120s)

@@ -121,6 +121,7 @@ pub fn measure(waves: [Wave]) -> Pace {
   if sweep == 0 or waves.any(wave => wave.sweep().sign() != sweep.sign()) { fail Miss.not_turning }
 
   pace = Pace { waves: waves.size, sweep: sweep.abs() }
+  prove pace.sweep == waves.sum(angle_in).abs()
   if pace.nearest() < 1 { fail Miss.too_sparse }
   if pace.nearest() > most_per_turn { fail Miss.too_crowded }
   pace
